@@ -1,0 +1,15 @@
+# Notes
+
+## Open questions
+- **Should the bonus also count in planning, as in Dyna-Q+?** Here it only ranks the actions of the state that was asked about. That keeps the estimates true to the rewards and lets planning come to rest, but the learner doesn't plan a trip to a distant action just because it's stale.
+- **What if a state's allowed actions change?** Planning goes by the latest list that was given for that state. Otherwise an action that was withdrawn would draw the learner toward it forever.
+- **What is one unit of the budget?** One update, which works out one action's estimate in one state afresh. It's a count of updates and not of time.
+
+## Rules that must always hold
+1. I'm only ever recommended an action that I listed as allowed, and I always get one if I listed any.
+2. A true ending has no future value. An episode that was only cut short keeps the value of the state where it stopped.
+3. The counts are exactly what I reported. Replaying never changes them.
+4. Planning never makes more updates than its budget.
+5. The budget goes first where it changes an estimate most, and work that doesn't fit is kept for later.
+6. An action's bonus grows while I don't try it, and never leaks into the estimates.
+7. A report that's refused changes nothing.
