@@ -1,0 +1,68 @@
+// The learned model: counts of what really happened. It holds no estimates, and planning only ever
+// reads it.
+
+// A state's position in Model.states. Nothing is ever removed, so positions don't change.
+pub type StateId = distinct Int
+
+// A pair is one action in one state. This is its position in Model.pairs.
+pub type PairId = distinct Int
+
+pub type Count = Int where it >= 0
+
+// What has come of one pair.
+pub type Tally {
+  pub readonly tries: Count = 0,
+  // How many tries truly ended the episode.
+  pub readonly endings: Count = 0,
+  // How many tries led to each next state.
+  pub readonly arrivals: Map<StateId, Count> = Map(),
+  pub readonly total_reward: F64 = 0.0,
+}
+  // Each try has exactly one outcome.
+  claim @tries == @endings + @arrivals.values().sum()
+
+pub type Model<State: Key + Copy + Owned, Action: Key + Copy + Owned> {
+  // Each state, with the pairs that have led to it.
+  states: Map<State, List<PairId>>,
+  pairs: Map<(StateId, Action), Tally>,
+  // How many transitions have been recorded.
+  pub readonly steps: Count,
+}
+
+pub fn Model.new() -> Model<State, Action> { Model { states: Map(), pairs: Map(), steps: 0 } }
+
+pub fn Model.find_state(self, state: State) -> StateId? { StateId(try @states.position(state)) }
+
+pub fn Model.find_pair(self, state: State, action: Action) -> PairId? {
+  PairId(try @pairs.position((try @find_state(state), action)))
+}
+
+pub fn Model.find_or_add_state(edit self, state: State) -> StateId {
+  StateId(@states.position_or_insert(state, []))
+}
+
+pub fn Model.find_or_add_pair(edit self, state: StateId, action: Action) -> PairId {
+  PairId(@pairs.position_or_insert((state, action), Tally {}))
+}
+
+pub fn Model.tally(self, pair: PairId) -> read Tally { @pairs.value_at(Int(pair)) }
+
+// Returns each pair that has led to this state, once.
+pub fn Model.predecessors(self, state: StateId) -> [PairId] { @states.value_at(Int(state)) }
+
+// Counts one real transition. A true ending has no next state.
+pub fn Model.record(edit self, pair: PairId, reward: F64, next: StateId?) {
+  @steps += 1
+  edit tally = @pairs.value_at(Int(pair))
+  if next is some(state) and not tally.arrivals.has(state) {
+    @states.value_at(Int(state)).push(pair)
+  }
+
+  tally.add(reward, next)
+}
+
+fn Tally.add(edit self, reward: F64, next: StateId?) {
+  @tries += 1
+  @total_reward += reward
+  if next is some(state) { @arrivals.get_or_insert(state, 0) += 1 } else { @endings += 1 }
+}
