@@ -31,6 +31,10 @@ pub type Model<State: Key + Copy + Owned, Action: Key + Copy + Owned> {
 
 pub fn Model.new() -> Model<State, Action> { Model { states: Map(), pairs: Map(), steps: 0 } }
 
+pub fn Model.state_count(self) -> Size { @states.size }
+
+pub fn Model.pair_count(self) -> Size { @pairs.size }
+
 pub fn Model.find_state(self, state: State) -> StateId? { StateId(try @states.position(state)) }
 
 pub fn Model.find_pair(self, state: State, action: Action) -> PairId? {
@@ -44,6 +48,8 @@ pub fn Model.find_or_add_state(edit self, state: State) -> StateId {
 pub fn Model.find_or_add_pair(edit self, state: StateId, action: Action) -> PairId {
   PairId(@pairs.position_or_insert((state, action), Tally {}))
 }
+
+pub fn Model.state_of(self, pair: PairId) -> StateId { @pairs.key_at(Int(pair)).0 }
 
 pub fn Model.tally(self, pair: PairId) -> read Tally { @pairs.value_at(Int(pair)) }
 
@@ -66,3 +72,6 @@ fn Tally.add(edit self, reward: F64, next: StateId?) {
   @total_reward += reward
   if next is some(state) { @arrivals.get_or_insert(state, 0) += 1 } else { @endings += 1 }
 }
+
+// Returns the share of the tries that led to a state, which has to be one of the arrivals.
+pub fn Tally.chance_of(self, next: StateId) -> F64 { F64(@arrivals[next]) / F64(@tries) }

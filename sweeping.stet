@@ -4,10 +4,16 @@
 pub module
 
 import ./model { Model }
+import ./options as settings { max_reward }
+import ./planner { Planner }
 
-// Sums of larger rewards could overflow an F64, and one infinity would spoil every estimate that
-// leads to it. This leaves room for 2^63 reports at the largest discount.
-pub const max_reward = 1e250
+pub type Reward = settings.Reward
+
+pub type Margin = settings.Margin
+
+pub type Discount = settings.Discount
+
+pub type Options = settings.Options
 
 // What came after an action.
 pub type Outcome<State> =
@@ -31,22 +37,26 @@ InvalidReward is Shown {
 // State and Action are your own types. Each can be anything that can be a Map's key.
 pub type Learner<State: Key + Copy + Owned, Action: Key + Copy + Owned> {
   model: Model<State, Action>,
+  planner: Planner,
 }
 
-pub fn Learner.new() -> Learner<State, Action> { Learner { model: Model.new() } }
+pub fn Learner.new(options: Options = Options {}) -> Learner<State, Action> {
+  Learner { model: Model.new(), planner: Planner.new(options) }
+}
 
-// Counts one real transition.
+// Counts one real transition, and then plans within the options' budget. Returns how many updates
+// that took.
 pub fn Learner.observe(
   edit self,
   state: State,
   action: Action,
   reward: F64,
   outcome: Outcome<State>,
-) fails InvalidReward {
+) -> ignorable Int fails InvalidReward {
   claim succeeds == (-1e250 <= reward <= 1e250)
   claim if fails { identical(self, old self) }
 
-  if not reward.abs() <= max_reward { fail InvalidReward { reward } }
+  if Reward.of(reward) is none { fail InvalidReward { reward } }
   origin = @model.find_or_add_state(state)
   pair = @model.find_or_add_pair(origin, action)
   next = match outcome {
@@ -55,6 +65,22 @@ pub fn Learner.observe(
   }
 
   @model.record(pair, reward, next)
+  @planner.notice(@model, pair)
+  @plan(@planner.options.budget)
+}
+
+// Makes at most this many more updates, as when you have time to spare, and returns how many it
+// made. Each replays what's remembered of the one action whose estimate it would change most.
+pub fn Learner.plan(edit self, budget: Size) -> ignorable Int { @planner.sweep(@model, budget) }
+
+// Returns how many estimates are waiting for an update. Updating one may queue others.
+pub fn Learner.backlog(self) -> Int { @planner.backlog() }
+
+// Returns the discounted sum of rewards that's expected from this action and the best ones after
+// it, or none if you've never reported it in this state.
+pub fn Learner.estimate(self, state: State, action: Action) -> F64? {
+  pair = try @model.find_pair(state, action)
+  if @model.tally(pair).tries > 0 { @planner.estimate(pair) } else { none }
 }
 
 // Returns how many transitions you've reported.

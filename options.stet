@@ -1,0 +1,23 @@
+// A learner's settings, and the ranges of the numbers that it accepts.
+
+// Sums of larger numbers could overflow an F64, and one infinity would spoil every estimate that
+// leads to it. This leaves room for 2^63 reports at the largest discount.
+pub const max_reward = 1e250
+
+pub type Reward = F64 where -max_reward <= it <= max_reward
+pub type Margin = F64 where 0.0 <= it <= max_reward
+
+// At 1, a loop in the model could grow without end or hold on to a stale value forever.
+pub type Discount = F64 where 0.0 <= it < 1.0
+
+pub data Options {
+  // How much a reward is worth for coming one step later.
+  discount: Discount = 0.95,
+  // The most updates that planning makes after each report.
+  budget: Size = 20,
+  // An estimate isn't queued for an update until it's off by more than this.
+  tolerance: Margin = 1e-6,
+  // What planning takes an unexplored state or action to be worth. A high value draws the learner
+  // toward them from afar.
+  initial_value: Reward = 0.0,
+}

@@ -1,0 +1,118 @@
+// Prioritized sweeping: keeps an estimate for each pair of a Model, and brings them into line with
+// it one at a time, starting with the one that's furthest off.
+
+import ./model { Model, PairId, StateId, Tally }
+import ./options { Options }
+import ./pair_queue { PairQueue }
+
+type PairEstimate {
+  // The discounted sum of rewards that's expected from this action, and the best ones after it.
+  value: F64,
+  // How much an update would change the value. Changes that are too small to queue add up here.
+  pending_change: F64 = 0.0,
+}
+
+type StateEstimate {
+  // The highest estimate among the choices.
+  value: F64,
+  // The pairs that can be taken in this state, as far as we know.
+  choices: List<PairId> = [],
+}
+
+pub type Planner {
+  pub readonly options: Options,
+  // These two are indexed by the model's ids.
+  pairs: List<PairEstimate>,
+  states: List<StateEstimate>,
+  // The pairs that are due for an update, by the size of their pending change.
+  queue: PairQueue,
+}
+
+pub fn Planner.new(options: Options) -> Planner {
+  Planner { options, pairs: [], states: [], queue: PairQueue.new() }
+}
+
+pub fn Planner.estimate(self, pair: PairId) -> F64 { @pairs[Int(pair)].value }
+
+pub fn Planner.value(self, state: StateId) -> F64 { @states[Int(state)].value }
+
+pub fn Planner.backlog(self) -> Int { @queue.size() }
+
+// Takes note that the model has just recorded a try of this pair.
+pub fn Planner.notice<State: Key + Copy + Owned, Action: Key + Copy + Owned>(
+  edit self,
+  model: Model<State, Action>,
+  pair: PairId,
+) {
+  @grow_to(model.state_count(), model.pair_count())
+  state = model.state_of(pair)
+  @states[Int(state)].choices.push_unique(pair)
+  @revalue(model, state)
+  @set_pending_change(pair, @replay(model.tally(pair)) - @estimate(pair))
+}
+
+// Updates estimates until the budget or the queue runs out, and returns how many it updated.
+pub fn Planner.sweep<State: Key + Copy + Owned, Action: Key + Copy + Owned>(
+  edit self,
+  model: Model<State, Action>,
+  budget: Size,
+) -> Int {
+  for updates in 0..budget {
+    pair = @queue.pop() else return updates
+    @update(model, pair)
+  }
+
+  budget
+}
+
+// One unit of the budget. Nothing else changes a pair's estimate.
+fn Planner.update<State: Key + Copy + Owned, Action: Key + Copy + Owned>(
+  edit self,
+  model: Model<State, Action>,
+  pair: PairId,
+) {
+  // Adding the pending change would be quicker than a replay, but would pile up rounding errors.
+  @pairs[Int(pair)] = PairEstimate { value: @replay(model.tally(pair)) }
+  @revalue(model, model.state_of(pair))
+}
+
+// Returns the mean, over a pair's tries, of the reward plus the discounted value of what came next.
+fn Planner.replay(self, tally: Tally) -> F64 {
+  require tally.tries > 0
+
+  var total_future = 0.0
+  for next, count in tally.arrivals { total_future += F64(count) * @value(next) }
+  (tally.total_reward + @options.discount * total_future) / F64(tally.tries)
+}
+
+// Sets a state's value from its choices, and passes any change back to the pairs that lead to it.
+fn Planner.revalue<State: Key + Copy + Owned, Action: Key + Copy + Owned>(
+  edit self,
+  model: Model<State, Action>,
+  state: StateId,
+) {
+  best = @states[Int(state)].choices.max_by(pair => @estimate(pair))
+    else panic("a state is given a choice before it's revalued")
+  change = @estimate(best) - @value(state)
+  if change == 0.0 { return }
+
+  @states[Int(state)].value = @estimate(best)
+  for pair in model.predecessors(state) {
+    effect = @options.discount * model.tally(pair).chance_of(state) * change
+    @set_pending_change(pair, @pairs[Int(pair)].pending_change + effect)
+  }
+}
+
+fn Planner.set_pending_change(edit self, pair: PairId, change: F64) {
+  @pairs[Int(pair)].pending_change = change
+
+  // A queued pair stays queued even if its changes cancel out, since two large ones may have
+  // rounded away a small one that matters.
+  if change.abs() > @options.tolerance or @queue.has(pair) { @queue.set(pair, change.abs()) }
+}
+
+// Gives a first estimate to the states and pairs that the model has gained.
+fn Planner.grow_to(edit self, state_count: Size, pair_count: Size) {
+  @states.grow_to(state_count, StateEstimate { value: @options.initial_value })
+  @pairs.grow_to(pair_count, PairEstimate { value: @options.initial_value })
+}
