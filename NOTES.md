@@ -13,3 +13,9 @@
 5. The budget goes first where it changes an estimate most, and work that doesn't fit is kept for later.
 6. An action's bonus grows while I don't try it, and never leaks into the estimates.
 7. A report that's refused changes nothing.
+
+## Other rules
+- In `recommend`, a tie goes to the action that has waited longest, and untried actions go in the order listed. In `best_known`, a tie goes to the first one listed.
+- A recommendation isn't a try. Only `observe` resets a bonus or makes the others grow.
+- An action that's reported counts as possible in its state, even if the latest list left it out, until a later list leaves it out.
+- An empty list of allowed actions changes nothing. A dead end has to be reported as `:ended`.

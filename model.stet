@@ -17,6 +17,8 @@ pub type Tally {
   // How many tries led to each next state.
   pub readonly arrivals: Map<StateId, Count> = Map(),
   pub readonly total_reward: F64 = 0.0,
+  // The number of the step that was the latest try. The first step is 1.
+  last_step: Count = 0,
 }
   // Each try has exactly one outcome.
   claim @tries == @endings + @arrivals.values().sum()
@@ -53,6 +55,9 @@ pub fn Model.state_of(self, pair: PairId) -> StateId { @pairs.key_at(Int(pair)).
 
 pub fn Model.tally(self, pair: PairId) -> read Tally { @pairs.value_at(Int(pair)) }
 
+// Returns how many transitions, in any state, have been recorded since this pair's latest try.
+pub fn Model.steps_since_try(self, pair: PairId) -> Int { @steps - @tally(pair).last_step }
+
 // Returns each pair that has led to this state, once.
 pub fn Model.predecessors(self, state: StateId) -> [PairId] { @states.value_at(Int(state)) }
 
@@ -64,11 +69,12 @@ pub fn Model.record(edit self, pair: PairId, reward: F64, next: StateId?) {
     @states.value_at(Int(state)).push(pair)
   }
 
-  tally.add(reward, next)
+  tally.add(@steps, reward, next)
 }
 
-fn Tally.add(edit self, reward: F64, next: StateId?) {
+fn Tally.add(edit self, step: Count, reward: F64, next: StateId?) {
   @tries += 1
+  @last_step = step
   @total_reward += reward
   if next is some(state) { @arrivals.get_or_insert(state, 0) += 1 } else { @endings += 1 }
 }

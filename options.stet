@@ -15,6 +15,9 @@ pub data Options {
   discount: Discount = 0.95,
   // The most updates that planning makes after each report.
   budget: Size = 20,
+  // An action's bonus is this times the square root of the steps since it was last tried. It's in
+  // the same units as the rewards.
+  exploration: Margin = 0.01,
   // An estimate isn't queued for an update until it's off by more than this.
   tolerance: Margin = 1e-6,
   // What planning takes an unexplored state or action to be worth. A high value draws the learner

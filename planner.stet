@@ -34,7 +34,7 @@ pub fn Planner.new(options: Options) -> Planner {
 
 pub fn Planner.estimate(self, pair: PairId) -> F64 { @pairs[Int(pair)].value }
 
-pub fn Planner.value(self, state: StateId) -> F64 { @states[Int(state)].value }
+fn Planner.value(self, state: StateId) -> F64 { @states[Int(state)].value }
 
 pub fn Planner.backlog(self) -> Int { @queue.size() }
 
@@ -49,6 +49,20 @@ pub fn Planner.notice<State: Key + Copy + Owned, Action: Key + Copy + Owned>(
   @states[Int(state)].choices.push_unique(pair)
   @revalue(model, state)
   @set_pending_change(pair, @replay(model.tally(pair)) - @estimate(pair))
+}
+
+// Replaces a state's choices, so that its value no longer counts on an action that was withdrawn.
+pub fn Planner.set_choices<State: Key + Copy + Owned, Action: Key + Copy + Owned>(
+  edit self,
+  model: Model<State, Action>,
+  state: StateId,
+  take choices: List<PairId>,
+) {
+  require not choices.is_empty()
+
+  @grow_to(model.state_count(), model.pair_count())
+  @states[Int(state)].choices = choices
+  @revalue(model, state)
 }
 
 // Updates estimates until the budget or the queue runs out, and returns how many it updated.

@@ -3,7 +3,7 @@
 
 pub module
 
-import ./model { Model }
+import ./model { Model, PairId }
 import ./options as settings { max_reward }
 import ./planner { Planner }
 
@@ -44,6 +44,39 @@ pub fn Learner.new(options: Options = Options {}) -> Learner<State, Action> {
   Learner { model: Model.new(), planner: Planner.new(options) }
 }
 
+// Returns the allowed action to take next while learning, or none if the list is empty. An action
+// that was never tried in this state comes first, and otherwise the highest estimate plus bonus.
+//
+// This makes no updates. Planning takes the list as what's possible in this state from now on.
+pub fn Learner.recommend(edit self, state: State, allowed: [Action]) -> Action? {
+  claim (result is none) == allowed.is_empty()
+  claim if result is some(action) { allowed.has(action) }
+
+  if allowed.is_empty() { return none }
+  origin = @model.find_or_add_state(state)
+  choices = allowed.map(action => @model.find_or_add_pair(origin, action))
+  chosen = choices.find_max_by(pair => @rank(pair)) else panic("there's at least one choice")
+  @planner.set_choices(@model, origin, choices)
+  allowed[chosen]
+}
+
+// Returns a pair's estimate plus its bonus, and then how long it has waited, which breaks ties.
+fn Learner.rank(self, pair: PairId) -> (F64, Int) {
+  waited = @model.steps_since_try(pair)
+  estimate = @estimate_if_tried(pair) else return (F64.infinity(), waited)
+  (estimate + @planner.options.exploration * F64(waited).sqrt(), waited)
+}
+
+// Returns the allowed action that has the highest estimate, with no bonus, for when you want to use
+// what's been learned and not explore. Returns none if none of them was ever tried in this state.
+pub fn Learner.best_known(self, state: State, allowed: [Action]) -> Action? {
+  claim (result is none) == allowed.all(action => @tries(state, action) == 0)
+  claim if result is some(action) { allowed.has(action) and @tries(state, action) > 0 }
+
+  tried = allowed.filter_map(action => some((action, try @estimate(state, action))))
+  (try tried.max_by(((_, estimate)) => estimate)).0
+}
+
 // Counts one real transition, and then plans within the options' budget. Returns how many updates
 // that took.
 pub fn Learner.observe(
@@ -79,7 +112,10 @@ pub fn Learner.backlog(self) -> Int { @planner.backlog() }
 // Returns the discounted sum of rewards that's expected from this action and the best ones after
 // it, or none if you've never reported it in this state.
 pub fn Learner.estimate(self, state: State, action: Action) -> F64? {
-  pair = try @model.find_pair(state, action)
+  @estimate_if_tried(try @model.find_pair(state, action))
+}
+
+fn Learner.estimate_if_tried(self, pair: PairId) -> F64? {
   if @model.tally(pair).tries > 0 { @planner.estimate(pair) } else { none }
 }
 
