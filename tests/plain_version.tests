@@ -1,0 +1,161 @@
+// Compares a Learner with a plain version, which keeps every report in a list and has no counts,
+// ids or queue.
+
+import random
+import sweeping { Learner, Options, Outcome }
+
+type Room = hall | study | attic | cellar
+type Door = red | green | blue
+type Estimates = Map<(Room, Door), F64>
+
+data Report { room: Room, door: Door, reward: i8, outcome: Outcome<Room> }
+type Step = observe(Report) | recommend(Room, List<Door>) | plan_once
+
+// The budget is 0 so that each update is a step of its own, and can be checked.
+const options = Options {
+  discount: 0.8,
+  budget: 0,
+  exploration: 7.0,
+  tolerance: 1e-3,
+  initial_value: 3.0,
+}
+
+// The two versions add their floats in different orders.
+const rounding = 1e-9
+
+type PlainLearner { reports: List<Report> = [], allowed: Map<Room, List<Door>> = Map() }
+
+fn PlainLearner.tries(self, room: Room, door: Door) -> List<Report> {
+  @reports.filter(report => report.room == room and report.door == door)
+}
+
+fn PlainLearner.future(self, estimates: Estimates, outcome: Outcome<Room>) -> F64 {
+  match outcome {
+    :ended => 0.0
+    :continued(room) | :cut_short(room) => {
+      doors = @allowed.get(room) else return options.initial_value
+      values = doors.map(door => estimates.get((room, door)) else options.initial_value)
+      values.max() else panic("an empty list isn't kept")
+    }
+  }
+}
+
+// Returns what an update would make of each estimate.
+fn PlainLearner.targets(self, estimates: Estimates) -> Estimates {
+  Map.of(@reports, report => {
+    returns = @tries(report.room, report.door)
+      .map(one => F64(one.reward) + options.discount * @future(estimates, one.outcome))
+    ((report.room, report.door), returns.sum() / F64(returns.size))
+  })
+}
+
+fn PlainLearner.score(self, estimates: Estimates, room: Room, door: Door) -> F64 {
+  latest = @reports.find_last_where(report => report.room == room and report.door == door)
+    else return F64.infinity()
+  estimates[(room, door)] + options.exploration * F64(@reports[latest + 1..].size).sqrt()
+}
+
+fn estimates_of(learner: Learner<Room, Door>) -> Estimates {
+  var estimates: Estimates = Map()
+  for room in Room.all {
+    for door in Door.all {
+      if learner.estimate(room, door) is some(value) { estimates[(room, door)] = value }
+    }
+  }
+
+  estimates
+}
+
+fn largest_gap(a: Estimates, b: Estimates) -> F64 {
+  expect a.size == b.size
+  a.map((pair, value) => (value - b[pair]).abs()).max() else 0.0
+}
+
+fn expect_same_counts(learner: Learner<Room, Door>, plain: PlainLearner) {
+  expect learner.steps() == plain.reports.size
+  for room in Room.all {
+    for door in Door.all {
+      outcomes = plain.tries(room, door).map(report => report.outcome)
+      expect learner.tries(room, door) == outcomes.size
+      expect learner.endings(room, door) == outcomes.count(outcome => outcome is :ended)
+      for next in Room.all {
+        expect learner.arrivals(room, door, next)
+          == outcomes.count(outcome => outcome == :continued(next) or outcome == :cut_short(next))
+      }
+    }
+  }
+}
+
+// One update has to correct just one estimate, and no other may have been further off.
+fn expect_best_update(edit learner: Learner<Room, Door>, plain: PlainLearner) {
+  before = estimates_of(learner)
+  targets = plain.targets(before)
+  updates = learner.plan(1)
+  after = estimates_of(learner)
+
+  changed = after.filter((pair, value) => value != before[pair])
+  expect changed.size <= updates <= 1
+  expect changed.all((pair, value) => value.is_near(targets[pair], rounding))
+  if largest_gap(before, targets) > options.tolerance + rounding {
+    expect largest_gap(before, after).is_near(largest_gap(before, targets), rounding)
+  }
+}
+
+// Given enough updates, the estimates have to reach what value iteration finds from scratch.
+fn expect_convergence(edit learner: Learner<Room, Door>, plain: PlainLearner) {
+  var solution: Estimates = Map()
+  for _ in 0..130 { solution = plain.targets(solution) }
+
+  learner.plan(100_000)
+  expect learner.backlog() == 0
+  expect largest_gap(estimates_of(learner), solution)
+    <= options.tolerance / (1.0 - options.discount) + rounding
+}
+
+fn expect_agreement(steps: [Step]) {
+  var learner = Learner<Room, Door>.new(options), plain = PlainLearner {}
+  for step in steps {
+    before = estimates_of(learner)
+    match step {
+      :observe(report) => {
+        expect learner.observe(report.room, report.door, F64(report.reward), report.outcome) == 0
+        expect before.all(((room, door), value) => learner.estimate(room, door) == value)
+        plain.reports.push(report)
+        plain.allowed.get_or_insert(report.room, []).push_unique(report.door)
+      }
+      :recommend(room, doors) => {
+        chosen = learner.recommend(room, doors)
+        if chosen is some(door) { expect doors.has(door) }
+        expect chosen.map(door => plain.score(before, room, door))
+          == doors.map(door => plain.score(before, room, door)).max()
+        expect learner.best_known(room, doors).map(door => before[(room, door)])
+          == doors.filter_map(door => before.get((room, door))).max()
+        expect estimates_of(learner) == before
+        if not doors.is_empty() { plain.allowed[room] = doors }
+      }
+      :plan_once => expect_best_update(edit learner, plain)
+    }
+  }
+
+  expect_convergence(edit learner, plain)
+  expect_same_counts(learner, plain)
+}
+
+test "it agrees with the plain version" (steps: List<Step>) { expect_agreement(steps) }
+
+// Generated lists are short, so they seldom give one action several outcomes.
+test "it agrees with the plain version over long runs" {
+  var rng = random.new(each(0..10))
+  expect_agreement(List.filled_by(400, _ => random_step(edit rng)))
+}
+
+fn random_step(edit rng: random.Rng) -> Step {
+  if rng.chance(0.7) { return :plan_once }
+  room = Room.all[rng.below(4)]
+  if rng.chance(0.4) { return :recommend(room, rng.sample(Door.all, rng.below(4))) }
+
+  next = Room.all[rng.below(4)]
+  outcomes: List<Outcome<Room>> = [:continued(next), :cut_short(next), :ended]
+  door = Door.all[rng.below(3)]
+  :observe(Report { room, door, reward: i8(rng.between(-20, 20)), outcome: outcomes[rng.below(3)] })
+}
