@@ -38,17 +38,26 @@ fn Planner.value(self, state: StateId) -> F64 { @states[Int(state)].value }
 
 pub fn Planner.backlog(self) -> Int { @queue.size() }
 
-// Takes note that the model has just recorded a try of this pair.
+// Takes note of a transition that the model has just recorded, and queues its pair if it was a
+// surprise. This doesn't replay the pair's other outcomes, since that's work for the budget.
 pub fn Planner.notice<State: Key + Copy + Owned, Action: Key + Copy + Owned>(
   edit self,
   model: Model<State, Action>,
   pair: PairId,
+  reward: F64,
+  next: StateId?,
 ) {
   @grow_to(model.state_count(), model.pair_count())
+
+  // The pending change is the mean surprise of all the pair's tries, so this is a running mean.
+  future = if next is some(reached) { @value(reached) } else { 0.0 }
+  surprise = reward + @options.discount * future - @estimate(pair)
+  pending = @pairs[Int(pair)].pending_change
+  @set_pending_change(pair, pending + (surprise - pending) / F64(model.tally(pair).tries))
+
   state = model.state_of(pair)
   @states[Int(state)].choices.push_unique(pair)
   @revalue(model, state)
-  @set_pending_change(pair, @replay(model.tally(pair)) - @estimate(pair))
 }
 
 // Replaces a state's choices, so that its value no longer counts on an action that was withdrawn.

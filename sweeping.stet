@@ -98,7 +98,7 @@ pub fn Learner.observe(
   }
 
   @model.record(pair, reward, next)
-  @planner.notice(@model, pair)
+  @planner.notice(@model, pair, reward, next)
   @plan(@planner.options.budget)
 }
 

@@ -1,0 +1,62 @@
+// Times a learner on large worlds of different shapes.
+
+import random
+import sweeping { Learner, Options }
+
+// A million states, each with a few neighbors.
+fn slippery_grid() -> Int {
+  side = 1000
+  moves = [(0, 1), (1, 0), (0, -1), (-1, 0)]
+  var learner = Learner<(Int, Int), (Int, Int)>.new(), rng = random.new(1)
+  for _ in 0..100_000 {
+    var cell = (rng.below(side), rng.below(side))
+    for _ in 0..50 {
+      move = learner.recommend(cell, moves) else panic("every move is allowed")
+      (right, down) = if rng.chance(0.2) { moves[rng.below(4)] } else { move }
+      next = ((cell.0 + right).floor_mod(side), (cell.1 + down).floor_mod(side))
+      learner.observe(cell, move, rng.normal(), :continued(next))
+      cell = next
+    }
+  }
+
+  learner.steps()
+}
+
+// One state that leads to 100,000 others, which all lead back to it.
+fn hub() -> Int {
+  var learner = Learner<Int, Bool>.new(), rng = random.new(1), state = 0
+  for _ in 0..100_000 {
+    action = learner.recommend(state, [false, true]) else panic("both actions are allowed")
+    next = if state == 0 { rng.between(1, 100_000) } else { 0 }
+    learner.observe(state, action, rng.normal(), :continued(next))
+    state = next
+  }
+
+  learner.steps()
+}
+
+// A thousand states, any of which can lead to any other.
+fn dense() -> Int {
+  var learner = Learner<Int, Bool>.new(), rng = random.new(1), state = 0
+  for _ in 0..200_000 {
+    action = learner.recommend(state, [false, true]) else panic("both actions are allowed")
+    next = rng.below(1000)
+    learner.observe(state, action, rng.normal(), :continued(next))
+    state = next
+  }
+
+  learner.steps()
+}
+
+fn print_time(name: Str, world: fn() -> Int fails sweeping.InvalidReward) {
+  start = Clock.monotonic()
+  steps = world()
+  micros = F64((Clock.monotonic() - start).micros()) / F64(steps)
+  Console.print("{name}: {steps.with_commas()} steps, at {micros.to_fixed(1)} microseconds each")
+}
+
+fn main() {
+  print_time("grid", slippery_grid)
+  print_time("dense", dense)
+  print_time("hub", hub)
+}
