@@ -80,7 +80,12 @@ pub fn Planner.sweep<State: Key + Copy + Owned, Action: Key + Copy + Owned>(
   model: Model<State, Action>,
   budget: Size,
 ) -> Int {
+  claim result == Planner.update.calls.size and result <= budget
+  claim result == budget or @backlog() == 0
+
   for updates in 0..budget {
+    invariant Planner.update.calls.size == updates
+
     pair = @queue.pop() else return updates
     @update(model, pair)
   }

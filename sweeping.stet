@@ -39,8 +39,11 @@ pub type Learner<State: Key + Copy + Owned, Action: Key + Copy + Owned> {
   model: Model<State, Action>,
   planner: Planner,
 }
+  claim every pub method { identical(@planner.options, old @planner.options) }
 
 pub fn Learner.new(options: Options = Options {}) -> Learner<State, Action> {
+  claim identical(result.planner.options, options)
+
   Learner { model: Model.new(), planner: Planner.new(options) }
 }
 
@@ -51,6 +54,7 @@ pub fn Learner.new(options: Options = Options {}) -> Learner<State, Action> {
 pub fn Learner.recommend(edit self, state: State, allowed: [Action]) -> Action? {
   claim (result is none) == allowed.is_empty()
   claim if result is some(action) { allowed.has(action) }
+  claim Planner.update never called
 
   if allowed.is_empty() { return none }
   origin = @model.find_or_add_state(state)
@@ -88,6 +92,8 @@ pub fn Learner.observe(
 ) -> ignorable Int fails InvalidReward {
   claim succeeds == (-1e250 <= reward <= 1e250)
   claim if fails { identical(self, old self) }
+  claim Planner.update.calls.size <= old @planner.options.budget
+  claim if succeeds { result == Planner.update.calls.size }
 
   if Reward.of(reward) is none { fail InvalidReward { reward } }
   origin = @model.find_or_add_state(state)
@@ -104,7 +110,13 @@ pub fn Learner.observe(
 
 // Makes at most this many more updates, as when you have time to spare, and returns how many it
 // made. Each replays what's remembered of the one action whose estimate it would change most.
-pub fn Learner.plan(edit self, budget: Size) -> ignorable Int { @planner.sweep(@model, budget) }
+pub fn Learner.plan(edit self, budget: Size) -> ignorable Int {
+  claim result == Planner.update.calls.size and result <= budget
+  claim result == budget or @backlog() == 0
+  claim identical(@model, old @model)
+
+  @planner.sweep(@model, budget)
+}
 
 // Returns how many estimates are waiting for an update. Updating one may queue others.
 pub fn Learner.backlog(self) -> Int { @planner.backlog() }
