@@ -30,6 +30,10 @@ pub type Model<State: Key + Copy + Owned, Action: Key + Copy + Owned> {
   // How many transitions have been recorded.
   pub readonly steps: Count,
 }
+  // No count names a state that hasn't been added, so a new state starts with none.
+  claim every key, tally in @pairs {
+    Int(key.0) < @states.size and every next, _ in tally.arrivals { Int(next) < @states.size }
+  }
 
 pub fn Model.new() -> Model<State, Action> { Model { states: Map(), pairs: Map(), steps: 0 } }
 
@@ -43,11 +47,44 @@ pub fn Model.find_pair(self, state: State, action: Action) -> PairId? {
   PairId(try @pairs.position((try @find_state(state), action)))
 }
 
+pub fn Model.tries(self, state: State, action: Action) -> Int {
+  pair = @find_pair(state, action) else return 0
+  @tally(pair).tries
+}
+
+pub fn Model.endings(self, state: State, action: Action) -> Int {
+  pair = @find_pair(state, action) else return 0
+  @tally(pair).endings
+}
+
+pub fn Model.arrivals(self, state: State, action: Action, next: State) -> Int {
+  pair = @find_pair(state, action) else return 0
+  reached = @find_state(next) else return 0
+  @tally(pair).arrivals.get(reached) else 0
+}
+
+pub spec fn Model.has_counts_of(self, other: Model<State, Action>) -> Bool {
+  @steps == other.steps
+    and (every state: State, action: Action { @tries(state, action) == other.tries(state, action) })
+    and (every state: State, action: Action {
+      @endings(state, action) == other.endings(state, action)
+    })
+    and every state: State, action: Action, next: State {
+      @arrivals(state, action, next) == other.arrivals(state, action, next)
+    }
+}
+
 pub fn Model.find_or_add_state(edit self, state: State) -> StateId {
+  claim @has_counts_of(old self)
+
   StateId(@states.position_or_insert(state, []))
 }
 
 pub fn Model.find_or_add_pair(edit self, state: StateId, action: Action) -> PairId {
+  require Int(state) < @state_count()
+
+  claim @has_counts_of(old self)
+
   PairId(@pairs.position_or_insert((state, action), Tally {}))
 }
 
@@ -63,6 +100,25 @@ pub fn Model.predecessors(self, state: StateId) -> [PairId] { @states.value_at(I
 
 // Counts one real transition. A true ending has no next state.
 pub fn Model.record(edit self, pair: PairId, reward: F64, next: StateId?) {
+  require if next is some(state) { Int(state) < @state_count() }
+
+  claim @steps == old @steps + 1
+  claim every s: State, a: Action {
+    @tries(s, a) == (old self).tries(s, a) + Int((old self).find_pair(s, a) == pair)
+  }
+
+  claim every s: State, a: Action {
+    @endings(s, a)
+      == (old self).endings(s, a) + Int((old self).find_pair(s, a) == pair and next is none)
+  }
+
+  claim every s: State, a: Action, n: State {
+    @arrivals(s, a, n)
+      == (old self).arrivals(s, a, n) + Int(
+        (old self).find_pair(s, a) == pair and next is not none and (old self).find_state(n) == next
+      )
+  }
+
   @steps += 1
   edit tally = @pairs.value_at(Int(pair))
   if next is some(state) and not tally.arrivals.has(state) {

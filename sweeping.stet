@@ -55,10 +55,16 @@ pub fn Learner.recommend(edit self, state: State, allowed: [Action]) -> Action? 
   claim (result is none) == allowed.is_empty()
   claim if result is some(action) { allowed.has(action) }
   claim Planner.update never called
+  claim @model.has_counts_of(old @model)
 
   if allowed.is_empty() { return none }
   origin = @model.find_or_add_state(state)
-  choices = allowed.map(action => @model.find_or_add_pair(origin, action))
+  choices = allowed.map(action => {
+    invariant @model.has_counts_of(old @model)
+
+    @model.find_or_add_pair(origin, action)
+  })
+
   chosen = choices.find_max_by(pair => @rank(pair)) else panic("there's at least one choice")
   @planner.set_choices(@model, origin, choices)
   allowed[chosen]
@@ -95,12 +101,45 @@ pub fn Learner.observe(
   claim Planner.update.calls.size <= old @planner.options.budget
   claim if succeeds { result == Planner.update.calls.size }
 
+  // The report is counted once, and no other count changes.
+  claim if succeeds { @steps() == (old self).steps() + 1 }
+  claim if succeeds {
+    every s: State, a: Action {
+      @tries(s, a) == (old self).tries(s, a) + Int(s == state and a == action)
+    }
+  }
+
+  claim if succeeds {
+    every s: State, a: Action {
+      @endings(s, a)
+        == (old self).endings(s, a) + Int(s == state and a == action and outcome is :ended)
+    }
+  }
+
+  claim if succeeds {
+    every s: State, a: Action, n: State {
+      @arrivals(s, a, n)
+        == (old self).arrivals(s, a, n) + Int(
+          s == state and a == action and (outcome == :continued(n) or outcome == :cut_short(n))
+        )
+    }
+  }
+
   if Reward.of(reward) is none { fail InvalidReward { reward } }
   origin = @model.find_or_add_state(state)
   pair = @model.find_or_add_pair(origin, action)
   next = match outcome {
     :continued(reached) | :cut_short(reached) => some(@model.find_or_add_state(reached))
     :ended => none
+  }
+
+  prove every s: State, a: Action {
+    (@model.find_pair(s, a) == pair) == (s == state and a == action)
+  }
+
+  prove every n: State {
+    (next is not none and @model.find_state(n) == next)
+      == (outcome == :continued(n) or outcome == :cut_short(n))
   }
 
   @model.record(pair, reward, next)
@@ -135,20 +174,12 @@ fn Learner.estimate_if_tried(self, pair: PairId) -> F64? {
 pub fn Learner.steps(self) -> Int { @model.steps }
 
 // Returns how often you've reported this action in this state.
-pub fn Learner.tries(self, state: State, action: Action) -> Int {
-  pair = @model.find_pair(state, action) else return 0
-  @model.tally(pair).tries
-}
+pub fn Learner.tries(self, state: State, action: Action) -> Int { @model.tries(state, action) }
 
 // Returns how many of those tries truly ended the episode.
-pub fn Learner.endings(self, state: State, action: Action) -> Int {
-  pair = @model.find_pair(state, action) else return 0
-  @model.tally(pair).endings
-}
+pub fn Learner.endings(self, state: State, action: Action) -> Int { @model.endings(state, action) }
 
 // Returns how many of those tries led to next, whether the episode went on or was cut short there.
 pub fn Learner.arrivals(self, state: State, action: Action, next: State) -> Int {
-  pair = @model.find_pair(state, action) else return 0
-  reached = @model.find_state(next) else return 0
-  @model.tally(pair).arrivals.get(reached) else 0
+  @model.arrivals(state, action, next)
 }
