@@ -22,6 +22,7 @@ pub type Tally {
 }
   // Each try has exactly one outcome.
   claim @tries == @endings + @arrivals.values().sum()
+  claim every _, count in @arrivals { count > 0 }
 
 pub type Model<State: Key + Copy + Owned, Action: Key + Copy + Owned> {
   // Each state, with the pairs that have led to it.

@@ -27,6 +27,11 @@ pub type Planner {
   // The pairs that are due for an update, by the size of their pending change.
   queue: PairQueue,
 }
+  // Estimates only change in the updates that the budget counts.
+  claim every pub method except [sweep, update] {
+    @pairs.size >= old @pairs.size
+      and every at, before in old @pairs { identical(@pairs[at].value, before.value) }
+  }
 
 pub fn Planner.new(options: Options) -> Planner {
   Planner { options, pairs: [], states: [], queue: PairQueue.new() }
@@ -108,9 +113,17 @@ fn Planner.update<State: Key + Copy + Owned, Action: Key + Copy + Owned>(
 fn Planner.replay(self, tally: Tally) -> F64 {
   require tally.tries > 0
 
-  var total_future = 0.0
-  for next, count in tally.arrivals { total_future += F64(count) * @value(next) }
-  (tally.total_reward + @options.discount * total_future) / F64(tally.tries)
+  (tally.total_reward + @options.discount * @total_future(tally)) / F64(tally.tries)
+}
+
+// Adds up the value of what came next, over a pair's tries.
+fn Planner.total_future(self, tally: Tally) -> F64 {
+  // True endings have no future value, whatever the states are worth.
+  claim if tally.endings == tally.tries { result == 0.0 }
+
+  var total = 0.0
+  for next, count in tally.arrivals { total += F64(count) * @value(next) }
+  total
 }
 
 // Sets a state's value from its choices, and passes any change back to the pairs that lead to it.
