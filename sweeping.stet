@@ -7,13 +7,12 @@ import ./model { Model, PairId }
 import ./options as settings { max_reward }
 import ./planner { Planner }
 
-pub type Reward = settings.Reward
-
-pub type Margin = settings.Margin
-
-pub type Discount = settings.Discount
-
 pub type Options = settings.Options
+
+// The ranges of the options, for checking numbers that come from outside.
+pub type Discount = settings.Discount
+pub type Margin = settings.Margin
+pub type Reward = settings.Reward
 
 // What came after an action.
 pub type Outcome<State> =
@@ -25,7 +24,7 @@ pub type Outcome<State> =
   // The episode truly ended, so nothing comes after the reward.
   | ended
 
-// A reward was NaN, or further from zero than max_reward.
+// A reward was NaN, or further from zero than 1e250.
 pub data InvalidReward { reward: F64 }
 
 InvalidReward is Shown {
