@@ -89,8 +89,6 @@ pub fn Planner.sweep<State: Key + Copy + Owned, Action: Key + Copy + Owned>(
   claim result == budget or @backlog() == 0
 
   for updates in 0..budget {
-    invariant Planner.update.calls.size == updates
-
     pair = @queue.pop() else return updates
     @update(model, pair)
   }

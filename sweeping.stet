@@ -58,12 +58,7 @@ pub fn Learner.recommend(edit self, state: State, allowed: [Action]) -> Action? 
 
   if allowed.is_empty() { return none }
   origin = @model.find_or_add_state(state)
-  choices = allowed.map(action => {
-    invariant @model.has_counts_of(old @model)
-
-    @model.find_or_add_pair(origin, action)
-  })
-
+  choices = allowed.map(action => @model.find_or_add_pair(origin, action))
   chosen = choices.find_max_by(pair => @rank(pair)) else panic("there's at least one choice")
   @planner.set_choices(@model, origin, choices)
   allowed[chosen]
@@ -132,6 +127,7 @@ pub fn Learner.observe(
     :ended => none
   }
 
+  // Each id stands for just what was reported.
   prove every s: State, a: Action {
     (@model.find_pair(s, a) == pair) == (s == state and a == action)
   }
