@@ -11,19 +11,26 @@ type Estimates = Map<(Room, Door), F64>
 data Report { room: Room, door: Door, reward: i8, outcome: Outcome<Room> }
 type Step = observe(Report) | recommend(Room, List<Door>) | plan_once
 
-// The budget is 0 so that each update is a step of its own, and can be checked.
-const options = Options {
-  discount: 0.8,
-  budget: 0,
-  exploration: 7.0,
-  tolerance: 1e-3,
-  initial_value: 3.0,
-}
+const option_sets: List<Options> = [
+  // Work piles up, and the bonus often decides.
+  Options { discount: 0.8, budget: 0, exploration: 7.0, tolerance: 1e-3, initial_value: 3.0 },
+  // The budget is too small to keep up, and every change is queued.
+  Options { discount: 0.5, budget: 1, exploration: 0.0, tolerance: 0.0, initial_value: -40.0 },
+  // Many changes are too small to queue until they add up.
+  Options { discount: 0.7, budget: 3, exploration: 1.0, tolerance: 2.0, initial_value: 200.0 },
+  // The future counts for nothing.
+  Options { discount: 0.0, budget: 2 },
+  Options {},
+]
 
 // The two versions add their floats in different orders.
 const rounding = 1e-9
 
-type PlainLearner { reports: List<Report> = [], allowed: Map<Room, List<Door>> = Map() }
+type PlainLearner {
+  options: Options,
+  reports: List<Report> = [],
+  allowed: Map<Room, List<Door>> = Map(),
+}
 
 fn PlainLearner.tries(self, room: Room, door: Door) -> List<Report> {
   @reports.filter(report => report.room == room and report.door == door)
@@ -33,8 +40,8 @@ fn PlainLearner.future(self, estimates: Estimates, outcome: Outcome<Room>) -> F6
   match outcome {
     :ended => 0.0
     :continued(room) | :cut_short(room) => {
-      doors = @allowed.get(room) else return options.initial_value
-      values = doors.map(door => estimates.get((room, door)) else options.initial_value)
+      doors = @allowed.get(room) else return @options.initial_value
+      values = doors.map(door => estimates.get((room, door)) else @options.initial_value)
       values.max() else panic("an empty list isn't kept")
     }
   }
@@ -44,7 +51,7 @@ fn PlainLearner.future(self, estimates: Estimates, outcome: Outcome<Room>) -> F6
 fn PlainLearner.targets(self, estimates: Estimates) -> Estimates {
   Map.of(@reports, report => {
     returns = @tries(report.room, report.door)
-      .map(one => F64(one.reward) + options.discount * @future(estimates, one.outcome))
+      .map(one => F64(one.reward) + @options.discount * @future(estimates, one.outcome))
     ((report.room, report.door), returns.sum() / F64(returns.size))
   })
 }
@@ -52,7 +59,7 @@ fn PlainLearner.targets(self, estimates: Estimates) -> Estimates {
 fn PlainLearner.score(self, estimates: Estimates, room: Room, door: Door) -> F64 {
   latest = @reports.find_last_where(report => report.room == room and report.door == door)
     else return F64.infinity()
-  estimates[(room, door)] + options.exploration * F64(@reports[latest + 1..].size).sqrt()
+  estimates[(room, door)] + @options.exploration * F64(@reports[latest + 1..].size).sqrt()
 }
 
 fn estimates_of(learner: Learner<Room, Door>) -> Estimates {
@@ -86,8 +93,9 @@ fn expect_same_counts(learner: Learner<Room, Door>, plain: PlainLearner) {
   }
 }
 
-// One update has to correct just one estimate, and no other may have been further off.
-fn expect_best_update(edit learner: Learner<Room, Door>, plain: PlainLearner) {
+// One update has to correct just one estimate, and no other may have been further off. Returns
+// how many updates were made, which is 0 if none was waiting.
+fn expect_best_update(edit learner: Learner<Room, Door>, plain: PlainLearner) -> Int {
   before = estimates_of(learner)
   targets = plain.targets(before)
   updates = learner.plan(1)
@@ -96,35 +104,49 @@ fn expect_best_update(edit learner: Learner<Room, Door>, plain: PlainLearner) {
   changed = after.filter((pair, value) => value != before[pair])
   expect changed.size <= updates <= 1
   expect changed.all((pair, value) => value.is_near(targets[pair], rounding))
-  if largest_gap(before, targets) > options.tolerance + rounding {
+  if largest_gap(before, targets) > plain.options.tolerance + rounding {
     expect largest_gap(before, after).is_near(largest_gap(before, targets), rounding)
   }
+
+  updates
 }
 
 // Given enough updates, the estimates have to reach what value iteration finds from scratch.
 fn expect_convergence(edit learner: Learner<Room, Door>, plain: PlainLearner) {
-  var solution: Estimates = Map()
-  for _ in 0..130 { solution = plain.targets(solution) }
+  // Each round shrinks what's left of the first error by the discount.
+  var solution: Estimates = Map(), share_left = 1.0
+  while share_left > 1e-13 {
+    solution = plain.targets(solution)
+    share_left *= plain.options.discount
+  }
 
   learner.plan(100_000)
   expect learner.backlog() == 0
   expect largest_gap(estimates_of(learner), solution)
-    <= options.tolerance / (1.0 - options.discount) + rounding
+    <= plain.options.tolerance / (1.0 - plain.options.discount) + rounding
 }
 
-fn expect_agreement(steps: [Step]) {
-  var learner = Learner<Room, Door>.new(options), plain = PlainLearner {}
+// A twin with a budget of 0 makes the learner's updates one at a time, so that each can be checked.
+fn expect_agreement(options: Options, steps: [Step]) {
+  var learner = Learner<Room, Door>.new(options), plain = PlainLearner { options }
+  var twin = Learner<Room, Door>.new(Options { ..options, budget: 0 })
   for step in steps {
     before = estimates_of(learner)
     match step {
       :observe(report) => {
-        expect learner.observe(report.room, report.door, F64(report.reward), report.outcome) == 0
-        expect before.all(((room, door), value) => learner.estimate(room, door) == value)
         plain.reports.push(report)
         plain.allowed.get_or_insert(report.room, []).push_unique(report.door)
+        expect twin.observe(report.room, report.door, F64(report.reward), report.outcome) == 0
+        expect before.all(((room, door), value) => twin.estimate(room, door) == value)
+
+        var updates = 0
+        for _ in 0..options.budget { updates += expect_best_update(edit twin, plain) }
+        expect learner.observe(report.room, report.door, F64(report.reward), report.outcome)
+          == updates
       }
       :recommend(room, doors) => {
         chosen = learner.recommend(room, doors)
+        expect twin.recommend(room, doors) == chosen
         if chosen is some(door) { expect doors.has(door) }
         expect chosen.map(door => plain.score(before, room, door))
           == doors.map(door => plain.score(before, room, door)).max()
@@ -133,20 +155,24 @@ fn expect_agreement(steps: [Step]) {
         expect estimates_of(learner) == before
         if not doors.is_empty() { plain.allowed[room] = doors }
       }
-      :plan_once => expect_best_update(edit learner, plain)
+      :plan_once => expect learner.plan(1) == expect_best_update(edit twin, plain)
     }
+
+    expect estimates_of(learner) == estimates_of(twin) and learner.backlog() == twin.backlog()
   }
 
   expect_convergence(edit learner, plain)
   expect_same_counts(learner, plain)
 }
 
-test "it agrees with the plain version" (steps: List<Step>) { expect_agreement(steps) }
+test "it agrees with the plain version" (steps: List<Step>) {
+  for options in option_sets { expect_agreement(options, steps) }
+}
 
 // Generated lists are short, so they seldom give one action several outcomes.
 test "it agrees with the plain version over long runs" {
   var rng = random.new(each(0..10))
-  expect_agreement(List.filled_by(400, _ => random_step(edit rng)))
+  expect_agreement(each(option_sets), List.filled_by(400, _ => random_step(edit rng)))
 }
 
 fn random_step(edit rng: random.Rng) -> Step {
