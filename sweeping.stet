@@ -43,6 +43,14 @@ pub type Learner<State: Key + Copy + Owned, Action: Key + Copy + Owned> {
 pub fn Learner.new(options: Options = Options {}) -> Learner<State, Action> {
   claim identical(result.planner.options, options)
 
+  // It has seen nothing, and has no work waiting.
+  claim result.steps() == 0 and result.backlog() == 0
+  claim every s: State, a: Action {
+    result.tries(s, a) == 0 and result.endings(s, a) == 0 and result.estimate(s, a) is none
+  }
+
+  claim every s: State, a: Action, n: State { result.arrivals(s, a, n) == 0 }
+
   Learner { model: Model.new(), planner: Planner.new(options) }
 }
 
@@ -94,6 +102,7 @@ pub fn Learner.observe(
   claim if fails { identical(self, old self) }
   claim Planner.update.calls.size <= old @planner.options.budget
   claim if succeeds { result == Planner.update.calls.size }
+  claim if succeeds { result == @planner.options.budget or @backlog() == 0 }
 
   // The report is counted once, and no other count changes.
   claim if succeeds { @steps() == (old self).steps() + 1 }
