@@ -1,11 +1,12 @@
 // The learned model: counts of what really happened. It holds no estimates, and planning only ever
 // reads it.
 
-// A state's position in Model.states. Nothing is ever removed, so positions don't change.
-pub type StateId = distinct Int
+// A state's position in Model.states. Nothing is ever removed, so positions don't change. A Map has
+// fewer than 2^32 entries.
+pub type StateId = distinct Int where 0 <= it < 1 << 32
 
 // A pair is one action in one state. This is its position in Model.pairs.
-pub type PairId = distinct Int
+pub type PairId = distinct Int where 0 <= it < 1 << 32
 
 pub type Count = Int where it >= 0
 

@@ -27,6 +27,7 @@ pub type Planner {
   // The pairs that are due for an update, by the size of their pending change.
   queue: PairQueue,
 }
+  claim @queue.is_valid()
   // Estimates only change in the updates that the budget counts.
   claim every pub method except [sweep, update] {
     @pairs.size >= old @pairs.size
