@@ -36,6 +36,13 @@ pub type Model<State: Key + Copy + Owned, Action: Key + Copy + Owned> {
   claim every key, tally in @pairs {
     Int(key.0) < @states.size and every next, _ in tally.arrivals { Int(next) < @states.size }
   }
+  // A state's predecessors are just the pairs that have led to it, each once.
+  claim every state: StateId, pair: PairId {
+    if Int(state) < @states.size {
+      @states.value_at(Int(state)).count_of(pair)
+        == Int(Int(pair) < @pairs.size and @pairs.value_at(Int(pair)).arrivals.has(state))
+    }
+  }
 
 pub fn Model.new() -> Model<State, Action> { Model { states: Map(), pairs: Map(), steps: 0 } }
 
@@ -77,6 +84,7 @@ pub spec fn Model.has_counts_of(self, other: Model<State, Action>) -> Bool {
 }
 
 pub fn Model.find_or_add_state(edit self, state: State) -> StateId {
+  claim @find_state(state) == result
   claim @has_counts_of(old self)
 
   StateId(@states.position_or_insert(state, []))
@@ -85,6 +93,7 @@ pub fn Model.find_or_add_state(edit self, state: State) -> StateId {
 pub fn Model.find_or_add_pair(edit self, state: StateId, action: Action) -> PairId {
   require Int(state) < @state_count()
 
+  claim @pairs.position((state, action)) == Int(result)
   claim @has_counts_of(old self)
 
   PairId(@pairs.position_or_insert((state, action), Tally {}))
@@ -98,7 +107,16 @@ pub fn Model.tally(self, pair: PairId) -> read Tally { @pairs.value_at(Int(pair)
 pub fn Model.steps_since_try(self, pair: PairId) -> Int { @steps - @tally(pair).last_step }
 
 // Returns each pair that has led to this state, once.
-pub fn Model.predecessors(self, state: StateId) -> [PairId] { @states.value_at(Int(state)) }
+pub fn Model.predecessors(self, state: StateId) -> [PairId] {
+  claim every pair: PairId { result.count_of(pair) == Int(@has_led_to(pair, state)) }
+  claim every pair: PairId { result.has(pair) == @has_led_to(pair, state) }
+
+  @states.value_at(Int(state))
+}
+
+pub spec fn Model.has_led_to(self, pair: PairId, state: StateId) -> Bool {
+  Int(pair) < @pair_count() and @tally(pair).arrivals.has(state)
+}
 
 // Counts one real transition. A true ending has no next state.
 pub fn Model.record(edit self, pair: PairId, reward: F64, next: StateId?) {
