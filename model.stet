@@ -1,12 +1,27 @@
 // The learned model: counts of what really happened. It holds no estimates, and planning only ever
 // reads it.
 
-// A state's position in Model.states. Nothing is ever removed, so positions don't change. A Map has
-// fewer than 2^32 entries.
-pub type StateId = distinct Int where 0 <= it < 1 << 32
+// No Map's size is more than this.
+const max_ids = 1 << 56
+
+// A state's position in Model.states. Nothing is ever removed, so positions don't change.
+pub type StateId = distinct Int where 0 <= it < max_ids
 
 // A pair is one action in one state. This is its position in Model.pairs.
-pub type PairId = distinct Int where 0 <= it < 1 << 32
+pub type PairId = distinct Int where 0 <= it < max_ids
+
+// Generic code indexes through these two, so that it has no guards of its own (see sweeping.stet).
+internal fn StateId.position(self, state_count: Size) -> Int {
+  proved require Int(self) < state_count
+
+  if Int(self) < state_count { Int(self) } else { never }
+}
+
+internal fn PairId.position(self, pair_count: Size) -> Int {
+  proved require Int(self) < pair_count
+
+  if Int(self) < pair_count { Int(self) } else { never }
+}
 
 pub type Count = Int where it >= 0
 
@@ -36,6 +51,7 @@ pub type Model<State: Key + Copy + Owned, Action: Key + Copy + Owned> {
   claim every key, tally in @pairs {
     Int(key.0) < @states.size and every next, _ in tally.arrivals { Int(next) < @states.size }
   }
+  claim every _, tally in @pairs { tally.tries <= tally.last_step <= @steps }
   // A state's predecessors are just the pairs that have led to it, each once.
   claim every state: StateId, pair: PairId {
     if Int(state) < @states.size {
@@ -44,35 +60,37 @@ pub type Model<State: Key + Copy + Owned, Action: Key + Copy + Owned> {
     }
   }
 
-pub fn Model.new() -> Model<State, Action> { Model { states: Map(), pairs: Map(), steps: 0 } }
+internal fn Model.new() -> Model<State, Action> { Model { states: Map(), pairs: Map(), steps: 0 } }
 
-pub fn Model.state_count(self) -> Size { @states.size }
+internal fn Model.state_count(self) -> Size { @states.size }
 
-pub fn Model.pair_count(self) -> Size { @pairs.size }
+internal fn Model.pair_count(self) -> Size { @pairs.size }
 
-pub fn Model.find_state(self, state: State) -> StateId? { StateId(try @states.position(state)) }
+internal fn Model.find_state(self, state: State) -> StateId? {
+  StateId(try @states.position(state))
+}
 
-pub fn Model.find_pair(self, state: State, action: Action) -> PairId? {
+internal fn Model.find_pair(self, state: State, action: Action) -> PairId? {
   PairId(try @pairs.position((try @find_state(state), action)))
 }
 
-pub fn Model.tries(self, state: State, action: Action) -> Int {
+internal fn Model.tries(self, state: State, action: Action) -> Int {
   pair = @find_pair(state, action) else return 0
   @tally(pair).tries
 }
 
-pub fn Model.endings(self, state: State, action: Action) -> Int {
+internal fn Model.endings(self, state: State, action: Action) -> Int {
   pair = @find_pair(state, action) else return 0
   @tally(pair).endings
 }
 
-pub fn Model.arrivals(self, state: State, action: Action, next: State) -> Int {
+internal fn Model.arrivals(self, state: State, action: Action, next: State) -> Int {
   pair = @find_pair(state, action) else return 0
   reached = @find_state(next) else return 0
   @tally(pair).arrivals.get(reached) else 0
 }
 
-pub spec fn Model.has_counts_of(self, other: Model<State, Action>) -> Bool {
+internal spec fn Model.has_counts_of(self, other: Model<State, Action>) -> Bool {
   @steps == other.steps
     and (every state: State, action: Action { @tries(state, action) == other.tries(state, action) })
     and (every state: State, action: Action {
@@ -83,44 +101,116 @@ pub spec fn Model.has_counts_of(self, other: Model<State, Action>) -> Bool {
     }
 }
 
-pub fn Model.find_or_add_state(edit self, state: State) -> StateId {
+// It has the earlier model's ids and tallies, and any pair that it has gained is untried.
+internal spec fn Model.extends(self, earlier: Model<State, Action>) -> Bool {
+  @states.size >= earlier.states.size
+    and @pairs.size >= earlier.pairs.size
+    and (every at in 0..earlier.states.size { @states.key_at(at) == earlier.states.key_at(at) })
+    and every at in 0..@pairs.size {
+      if at < earlier.pairs.size {
+        @pairs.key_at(at) == earlier.pairs.key_at(at)
+          and identical(@pairs.value_at(at), earlier.pairs.value_at(at))
+      } else {
+        identical(@pairs.value_at(at), Tally {})
+      }
+    }
+}
+
+internal fn Model.find_or_add_state(edit self, state: State) -> StateId {
   claim @find_state(state) == result
-  claim @has_counts_of(old self)
+  claim @has_counts_of(old self) and @extends(old self)
 
   StateId(@states.position_or_insert(state, []))
 }
 
-pub fn Model.find_or_add_pair(edit self, state: StateId, action: Action) -> PairId {
-  require Int(state) < @state_count()
+internal fn Model.find_or_add_pair(edit self, state: StateId, action: Action) -> PairId {
+  proved require Int(state) < @state_count()
 
   claim @pairs.position((state, action)) == Int(result)
-  claim @has_counts_of(old self)
+  claim @has_counts_of(old self) and @extends(old self)
 
   PairId(@pairs.position_or_insert((state, action), Tally {}))
 }
 
-pub fn Model.state_of(self, pair: PairId) -> StateId { @pairs.key_at(Int(pair)).0 }
+internal fn Model.find_or_add_pairs(edit self, state: StateId, actions: [Action]) -> List<PairId> {
+  proved require Int(state) < @state_count()
+  claim result.size == actions.size
+  claim every at, pair in result {
+    @is_in(pair, state) and @pairs.key_at(Int(pair)).1 == actions[at]
+  }
 
-pub fn Model.tally(self, pair: PairId) -> read Tally { @pairs.value_at(Int(pair)) }
+  claim @has_counts_of(old self) and @extends(old self)
+
+  var found = List<PairId>()
+  found.reserve(actions.size)
+  for done, action in actions {
+    invariant found.size == done
+    invariant every at, pair in found {
+      @is_in(pair, state) and @pairs.key_at(Int(pair)).1 == actions[at]
+    }
+
+    invariant @has_counts_of(old self) and @extends(old self)
+
+    found.push(@find_or_add_pair(state, action))
+  }
+
+  found
+}
+
+internal fn Model.state_of(self, pair: PairId) -> StateId {
+  proved require Int(pair) < @pair_count()
+
+  @pairs.key_at(pair.position(@pairs.size)).0
+}
+
+internal fn Model.tally(self, pair: PairId) -> read Tally {
+  proved require Int(pair) < @pair_count()
+
+  @pairs.value_at(pair.position(@pairs.size))
+}
 
 // Returns how many transitions, in any state, have been recorded since this pair's latest try.
-pub fn Model.steps_since_try(self, pair: PairId) -> Int { @steps - @tally(pair).last_step }
+internal fn Model.steps_since_try(self, pair: PairId) -> Int {
+  proved require Int(pair) < @pair_count()
+
+  @steps - @tally(pair).last_step
+}
 
 // Returns each pair that has led to this state, once.
-pub fn Model.predecessors(self, state: StateId) -> [PairId] {
+internal fn Model.predecessors(self, state: StateId) -> [PairId] {
+  proved require Int(state) < @state_count()
   claim every pair: PairId { result.count_of(pair) == Int(@has_led_to(pair, state)) }
   claim every pair: PairId { result.has(pair) == @has_led_to(pair, state) }
 
-  @states.value_at(Int(state))
+  @states.value_at(state.position(@states.size))
 }
 
-pub spec fn Model.has_led_to(self, pair: PairId, state: StateId) -> Bool {
-  Int(pair) < @pair_count() and @tally(pair).arrivals.has(state)
+internal spec fn Model.is_in(self, pair: PairId, state: StateId) -> Bool {
+  Int(pair) < @pairs.size and @pairs.key_at(Int(pair)).0 == state
+}
+
+internal spec fn Model.is_tried(self, pair: PairId) -> Bool {
+  Int(pair) < @pairs.size and @pairs.value_at(Int(pair)).tries > 0
+}
+
+internal spec fn Model.has_led_to(self, pair: PairId, state: StateId) -> Bool {
+  Int(pair) < @pairs.size and @pairs.value_at(Int(pair)).arrivals.has(state)
 }
 
 // Counts one real transition. A true ending has no next state.
-pub fn Model.record(edit self, pair: PairId, reward: F64, next: StateId?) {
-  require if next is some(state) { Int(state) < @state_count() }
+internal fn Model.record(edit self, pair: PairId, reward: F64, next: StateId?) {
+  proved require if next is some(state) { Int(state) < @state_count() }
+  proved require Int(pair) < @pair_count()
+
+  // No id changes, and nor does any other tally.
+  claim @state_count() == (old self).state_count() and @pair_count() == (old self).pair_count()
+  claim @is_tried(pair)
+  claim every other: PairId {
+    if Int(other) < @pair_count() {
+      @state_of(other) == (old self).state_of(other)
+        and (other == pair or identical(@tally(other), (old self).tally(other)))
+    }
+  }
 
   claim @steps == old @steps + 1
   claim every s: State, a: Action {
@@ -139,16 +229,21 @@ pub fn Model.record(edit self, pair: PairId, reward: F64, next: StateId?) {
       )
   }
 
-  @steps += 1
-  edit tally = @pairs.value_at(Int(pair))
+  @steps = next_step(@steps)
+  edit tally = @pairs.value_at(pair.position(@pairs.size))
   if next is some(state) and not tally.arrivals.has(state) {
-    @states.value_at(Int(state)).push(pair)
+    @states.value_at(state.position(@states.size)).push(pair)
   }
 
   tally.add(@steps, reward, next)
 }
 
+// This is the one place that can panic, on report number 2^63. No other count is larger.
+fn next_step(steps: Count) -> Count { steps.checked_add(1) else panic("too many reports to count") }
+
 fn Tally.add(edit self, step: Count, reward: F64, next: StateId?) {
+  proved require @tries < step
+
   @tries += 1
   @last_step = step
   @total_reward += reward
@@ -156,4 +251,8 @@ fn Tally.add(edit self, step: Count, reward: F64, next: StateId?) {
 }
 
 // Returns the share of the tries that led to a state, which has to be one of the arrivals.
-pub fn Tally.chance_of(self, next: StateId) -> F64 { F64(@arrivals[next]) / F64(@tries) }
+internal fn Tally.chance_of(self, next: StateId) -> F64 {
+  proved require @arrivals.has(next)
+
+  F64(@arrivals[next]) / F64(@tries)
+}

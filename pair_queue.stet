@@ -1,8 +1,6 @@
 // A priority queue of pairs, in which a pair's priority can change. The prelude's Heap can't move
 // an entry, so it would fill up with stale ones whenever the budget is tight.
 
-must only panic explicitly
-
 import ./model { PairId }
 
 // The rank is the priority's ordered_bits. Those are in order even if there's a NaN among them.
@@ -15,18 +13,18 @@ pub type PairQueue {
   positions: List<Size?>,
 }
 
-pub fn PairQueue.new() -> PairQueue {
+internal fn PairQueue.new() -> PairQueue {
   claim result.is_valid() and result.size() == 0
 
   PairQueue { heap: [], positions: [] }
 }
 
-pub fn PairQueue.size(self) -> Int { @heap.size }
+internal fn PairQueue.size(self) -> Int { @heap.size }
 
-pub fn PairQueue.has(self, pair: PairId) -> Bool { @positions.get(Int(pair)) is some(some(_)) }
+internal fn PairQueue.has(self, pair: PairId) -> Bool { @positions.get(Int(pair)) is some(some(_)) }
 
 // Queues a pair, or changes its priority if it's already queued.
-pub fn PairQueue.set(edit self, pair: PairId, priority: F64) {
+internal fn PairQueue.set(edit self, pair: PairId, priority: F64) {
   proved require @is_valid()
   claim @is_valid()
   claim @rank_of(pair) == priority.ordered_bits() and @keeps_others(old self, pair)
@@ -43,7 +41,7 @@ pub fn PairQueue.set(edit self, pair: PairId, priority: F64) {
 }
 
 // Removes and returns a pair that has the highest priority.
-pub fn PairQueue.pop(edit self) -> PairId? {
+internal fn PairQueue.pop(edit self) -> PairId? {
   proved require @is_valid()
   claim @is_valid()
   claim (result is none) == ((old self).size() == 0)
@@ -108,7 +106,7 @@ fn PairQueue.place(edit self, at: Size, entry: Entry) {
 // The claims above are written in terms of these definitions.
 
 // Returns the ordered_bits of a pair's priority, or none if it isn't queued.
-pub spec fn PairQueue.rank_of(self, pair: PairId) -> u64? {
+internal spec fn PairQueue.rank_of(self, pair: PairId) -> u64? {
   if @positions.get(Int(pair)) is some(some(at)) and at < @heap.size {
     @heap[at].rank
   } else {
@@ -117,19 +115,19 @@ pub spec fn PairQueue.rank_of(self, pair: PairId) -> u64? {
 }
 
 // The pair is queued, and none has a higher priority.
-pub spec fn PairQueue.is_highest(self, pair: PairId) -> Bool {
+internal spec fn PairQueue.is_highest(self, pair: PairId) -> Bool {
   @rank_of(pair) is some(highest) and every other: PairId {
     if @rank_of(other) is some(rank) { rank <= highest }
   }
 }
 
 // No other pair has been added, lost or given a new priority.
-pub spec fn PairQueue.keeps_others(self, before: PairQueue, pair: PairId) -> Bool {
+internal spec fn PairQueue.keeps_others(self, before: PairQueue, pair: PairId) -> Bool {
   every other: PairId { other == pair or @rank_of(other) == before.rank_of(other) }
 }
 
 // The heap and the positions agree, and no entry outranks its parent.
-pub spec fn PairQueue.is_valid(self) -> Bool {
+internal spec fn PairQueue.is_valid(self) -> Bool {
   (every at, entry in @heap {
     @positions.get(Int(entry.pair)) is some(some(found)) and found == at
   })

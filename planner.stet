@@ -34,62 +34,85 @@ pub type Planner {
       and every at, before in old @pairs { identical(@pairs[at].value, before.value) }
   }
 
-pub fn Planner.new(options: Options) -> Planner {
+internal fn Planner.new(options: Options) -> Planner {
   Planner { options, pairs: [], states: [], queue: PairQueue.new() }
 }
 
-pub fn Planner.estimate(self, pair: PairId) -> F64 { @pairs[Int(pair)].value }
+internal fn Planner.estimate(self, pair: PairId) -> F64 {
+  proved require Int(pair) < @pairs.size
 
-fn Planner.value(self, state: StateId) -> F64 { @states[Int(state)].value }
+  @pairs[Int(pair)].value
+}
 
-pub fn Planner.backlog(self) -> Int { @queue.size() }
+fn Planner.pending_change(self, pair: PairId) -> F64 {
+  proved require Int(pair) < @pairs.size
+
+  @pairs[Int(pair)].pending_change
+}
+
+fn Planner.value(self, state: StateId) -> F64 {
+  proved require Int(state) < @states.size
+
+  @states[Int(state)].value
+}
+
+internal fn Planner.backlog(self) -> Int { @queue.size() }
 
 // Takes note of a transition that the model has just recorded, and queues its pair if it was a
 // surprise. This doesn't replay the pair's other outcomes, since that's work for the budget.
-pub fn Planner.notice<State: Key + Copy + Owned, Action: Key + Copy + Owned>(
+internal fn Planner.notice<State: Key + Copy + Owned, Action: Key + Copy + Owned>(
   edit self,
   model: Model<State, Action>,
   pair: PairId,
   reward: F64,
   next: StateId?,
 ) {
-  @grow_to(model.state_count(), model.pair_count())
+  proved require @has_ids_of(model) and @has_choices(model, except: pair)
+  proved require model.is_tried(pair)
+  proved require if next is some(reached) { Int(reached) < model.state_count() }
+  claim @fits(model)
 
   // The pending change is the mean surprise of all the pair's tries, so this is a running mean.
   future = if next is some(reached) { @value(reached) } else { 0.0 }
   surprise = reward + @options.discount * future - @estimate(pair)
-  pending = @pairs[Int(pair)].pending_change
+  pending = @pending_change(pair)
   @set_pending_change(pair, pending + (surprise - pending) / F64(model.tally(pair).tries))
 
   state = model.state_of(pair)
-  @states[Int(state)].choices.push_unique(pair)
+  @states[state.position(@states.size)].choices.push_unique(pair)
   @revalue(model, state)
 }
 
 // Replaces a state's choices, so that its value no longer counts on an action that was withdrawn.
-pub fn Planner.set_choices<State: Key + Copy + Owned, Action: Key + Copy + Owned>(
+internal fn Planner.set_choices<State: Key + Copy + Owned, Action: Key + Copy + Owned>(
   edit self,
   model: Model<State, Action>,
   state: StateId,
   take choices: List<PairId>,
 ) {
-  require not choices.is_empty()
+  proved require not choices.is_empty()
+  proved require @fits(model) and Int(state) < model.state_count()
+  proved require every pair in choices { model.is_in(pair, state) }
+  claim @fits(model)
 
-  @grow_to(model.state_count(), model.pair_count())
-  @states[Int(state)].choices = choices
+  @states[state.position(@states.size)].choices = choices
   @revalue(model, state)
 }
 
 // Updates estimates until the budget or the queue runs out, and returns how many it updated.
-pub fn Planner.sweep<State: Key + Copy + Owned, Action: Key + Copy + Owned>(
+internal fn Planner.sweep<State: Key + Copy + Owned, Action: Key + Copy + Owned>(
   edit self,
   model: Model<State, Action>,
   budget: Size,
 ) -> Int {
+  proved require @fits(model)
+  claim @fits(model)
   claim result == Planner.update.calls.size and result <= budget
   claim result == budget or @backlog() == 0
 
   for updates in 0..budget {
+    invariant @fits(model)
+
     pair = @queue.pop() else return updates
     @update(model, pair)
   }
@@ -103,20 +126,26 @@ fn Planner.update<State: Key + Copy + Owned, Action: Key + Copy + Owned>(
   model: Model<State, Action>,
   pair: PairId,
 ) {
+  proved require @fits(model) and model.is_tried(pair)
+  claim @fits(model)
+
   // Adding the pending change would be quicker than a replay, but would pile up rounding errors.
-  @pairs[Int(pair)] = PairEstimate { value: @replay(model.tally(pair)) }
+  @pairs[pair.position(@pairs.size)] = PairEstimate { value: @replay(model.tally(pair)) }
   @revalue(model, model.state_of(pair))
 }
 
 // Returns the mean, over a pair's tries, of the reward plus the discounted value of what came next.
 fn Planner.replay(self, tally: Tally) -> F64 {
-  require tally.tries > 0
+  proved require tally.tries > 0
+  proved require every next, _ in tally.arrivals { Int(next) < @states.size }
 
   (tally.total_reward + @options.discount * @total_future(tally)) / F64(tally.tries)
 }
 
 // Adds up the value of what came next, over a pair's tries.
 fn Planner.total_future(self, tally: Tally) -> F64 {
+  proved require every next, _ in tally.arrivals { Int(next) < @states.size }
+
   // True endings have no future value, whatever the states are worth.
   claim if tally.endings == tally.tries { result == 0.0 }
 
@@ -131,19 +160,33 @@ fn Planner.revalue<State: Key + Copy + Owned, Action: Key + Copy + Owned>(
   model: Model<State, Action>,
   state: StateId,
 ) {
-  best = @states[Int(state)].choices.max_by(pair => @estimate(pair))
-    else panic("a state is given a choice before it's revalued")
+  proved require @fits(model)
+  proved require Int(state) < @states.size and not @states[Int(state)].choices.is_empty()
+  claim @fits(model)
+
+  best = @best_choice(state)
   change = @estimate(best) - @value(state)
   if change == 0.0 { return }
 
-  @states[Int(state)].value = @estimate(best)
+  @states[state.position(@states.size)].value = @estimate(best)
   for pair in model.predecessors(state) {
+    invariant @fits(model)
+
     effect = @options.discount * model.tally(pair).chance_of(state) * change
-    @set_pending_change(pair, @pairs[Int(pair)].pending_change + effect)
+    @set_pending_change(pair, @pending_change(pair) + effect)
   }
 }
 
+fn Planner.best_choice(self, state: StateId) -> PairId {
+  proved require Int(state) < @states.size and not @states[Int(state)].choices.is_empty()
+  proved require every pair in @states[Int(state)].choices { Int(pair) < @pairs.size }
+
+  @states[Int(state)].choices.max_by(pair => @estimate(pair)) else never
+}
+
 fn Planner.set_pending_change(edit self, pair: PairId, change: F64) {
+  proved require Int(pair) < @pairs.size
+
   @pairs[Int(pair)].pending_change = change
 
   // A queued pair stays queued even if its changes cancel out, since two large ones may have
@@ -152,7 +195,48 @@ fn Planner.set_pending_change(edit self, pair: PairId, change: F64) {
 }
 
 // Gives a first estimate to the states and pairs that the model has gained.
-fn Planner.grow_to(edit self, state_count: Size, pair_count: Size) {
+internal fn Planner.grow_to(edit self, state_count: Size, pair_count: Size) {
   @states.grow_to(state_count, StateEstimate { value: @options.initial_value })
   @pairs.grow_to(pair_count, PairEstimate { value: @options.initial_value })
+}
+
+// The claims above are written in terms of these definitions.
+
+// What always holds between a learner's planner and its model.
+internal spec fn Planner.fits<State: Key + Copy + Owned, Action: Key + Copy + Owned>(
+  self,
+  model: Model<State, Action>,
+) -> Bool {
+  @has_ids_of(model) and @has_choices(model, except: none)
+}
+
+// It has an estimate for each id. Each choice belongs to its state, and only tried pairs are
+// queued.
+internal spec fn Planner.has_ids_of<State: Key + Copy + Owned, Action: Key + Copy + Owned>(
+  self,
+  model: Model<State, Action>,
+) -> Bool {
+  @pairs.size == model.pair_count()
+    and @states.size == model.state_count()
+    and (every state: StateId {
+      if Int(state) < @states.size {
+        every pair in @states[Int(state)].choices { model.is_in(pair, state) }
+      }
+    })
+    and every pair: PairId {
+      if @queue.rank_of(pair) is not none { model.is_tried(pair) }
+    }
+}
+
+// Each state where an action was tried has some choice.
+internal spec fn Planner.has_choices<State: Key + Copy + Owned, Action: Key + Copy + Owned>(
+  self,
+  model: Model<State, Action>,
+  except: PairId?,
+) -> Bool {
+  every pair: PairId {
+    if pair != except and model.is_tried(pair) {
+      @states.get(Int(model.state_of(pair))) is some(state) and not state.choices.is_empty()
+    }
+  }
 }

@@ -1,6 +1,34 @@
-// A law that compares two calls. This file is only here for its proof.
+// Laws about several calls. This file is only here for its proofs.
 
-import ./sweeping { Learner, Reward }
+import ./model
+import ./sweeping { Learner, Options, Outcome, Reward }
+
+// No call panics or hangs, for any learner and any arguments, until the count of reports overflows.
+// Unlike the `must` line in sweeping.stet, this rules out a written `panic`, and one inside std.
+pub fn every_call_returns(
+  edit learner: Learner<Int, Int>,
+  options: Options,
+  state: Int,
+  allowed: [Int],
+  action: Int,
+  reward: F64,
+  outcome: Outcome<Int>,
+  next: Int,
+) {
+  claim never panics except [model.next_step]
+  claim terminates
+
+  _ = Learner<Int, Int>.new(options)
+  _ = (learner.best_known(state, allowed), learner.estimate(state, action), learner.backlog())
+  _ = (learner.steps(), learner.tries(state, action))
+  _ = (learner.endings(state, action), learner.arrivals(state, action, next))
+
+  // Each call that edits starts from a copy, so that none can rely on the one before it.
+  var asked = copy learner, told = copy learner
+  _ = asked.recommend(state, allowed)
+  _ = told.observe(state, action, reward, outcome) catch _ { 0 }
+  learner.plan(options.budget)
+}
 
 // Being cut short teaches a learner exactly what going on would have.
 pub fn cut_short_keeps_the_future(

@@ -3,6 +3,10 @@
 
 pub module
 
+// An importer's release checks generic code against this line without the help of claims. So a
+// guard that needs a claim goes in a function that isn't generic.
+must only panic explicitly
+
 import ./model { Model, PairId }
 import ./options as settings { max_reward }
 import ./planner { Planner }
@@ -38,6 +42,7 @@ pub type Learner<State: Key + Copy + Owned, Action: Key + Copy + Owned> {
   model: Model<State, Action>,
   planner: Planner,
 }
+  claim @planner.fits(@model)
   claim every pub method { identical(@planner.options, old @planner.options) }
 
 pub fn Learner.new(options: Options = Options {}) -> Learner<State, Action> {
@@ -66,14 +71,17 @@ pub fn Learner.recommend(edit self, state: State, allowed: [Action]) -> Action? 
 
   if allowed.is_empty() { return none }
   origin = @model.find_or_add_state(state)
-  choices = allowed.map(action => @model.find_or_add_pair(origin, action))
-  chosen = choices.find_max_by(pair => @rank(pair)) else panic("there's at least one choice")
+  choices = @model.find_or_add_pairs(origin, allowed)
+  @planner.grow_to(@model.state_count(), @model.pair_count())
+  chosen = choices.find_max_by(pair => @rank(pair)) else never
   @planner.set_choices(@model, origin, choices)
   allowed[chosen]
 }
 
 // Returns a pair's estimate plus its bonus, and then how long it has waited, which breaks ties.
 fn Learner.rank(self, pair: PairId) -> (F64, Int) {
+  proved require Int(pair) < @model.pair_count()
+
   waited = @model.steps_since_try(pair)
   estimate = @estimate_if_tried(pair) else return (F64.infinity(), waited)
   (estimate + @planner.options.exploration * F64(waited).sqrt(), waited)
@@ -146,6 +154,8 @@ pub fn Learner.observe(
       == (outcome == :continued(n) or outcome == :cut_short(n))
   }
 
+  @planner.grow_to(@model.state_count(), @model.pair_count())
+  prove @planner.fits(@model)
   @model.record(pair, reward, next)
   @planner.notice(@model, pair, reward, next)
   @plan(@planner.options.budget)
@@ -171,6 +181,8 @@ pub fn Learner.estimate(self, state: State, action: Action) -> F64? {
 }
 
 fn Learner.estimate_if_tried(self, pair: PairId) -> F64? {
+  proved require Int(pair) < @model.pair_count()
+
   if @model.tally(pair).tries > 0 { @planner.estimate(pair) } else { none }
 }
 
