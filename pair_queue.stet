@@ -126,6 +126,12 @@ internal spec fn PairQueue.keeps_others(self, before: PairQueue, pair: PairId) -
   every other: PairId { other == pair or @rank_of(other) == before.rank_of(other) }
 }
 
+internal spec fn PairQueue.has_all_of(self, before: PairQueue) -> Bool {
+  every pair: PairId {
+    if before.rank_of(pair) is not none { @rank_of(pair) is not none }
+  }
+}
+
 // The heap and the positions agree, and no entry outranks its parent.
 internal spec fn PairQueue.is_valid(self) -> Bool {
   (every at, entry in @heap {

@@ -33,6 +33,8 @@ pub type Planner {
     @pairs.size >= old @pairs.size
       and every at, before in old @pairs { identical(@pairs[at].value, before.value) }
   }
+  // Work only leaves the queue in a sweep.
+  claim every method except [sweep] { @queue.has_all_of(old @queue) }
 
 internal fn Planner.new(options: Options) -> Planner {
   Planner { options, pairs: [], states: [], queue: PairQueue.new() }
@@ -56,7 +58,14 @@ fn Planner.value(self, state: StateId) -> F64 {
   @states[Int(state)].value
 }
 
-internal fn Planner.backlog(self) -> Int { @queue.size() }
+internal fn Planner.backlog(self) -> Int {
+  proved require @has_queued_work(except: none)
+  claim if result == 0 {
+    every pair in @pairs { not (pair.pending_change.abs() > @options.tolerance) }
+  }
+
+  @queue.size()
+}
 
 // Takes note of a transition that the model has just recorded, and queues its pair if it was a
 // surprise. This doesn't replay the pair's other outcomes, since that's work for the budget.
@@ -67,7 +76,9 @@ internal fn Planner.notice<State: Key + Copy + Owned, Action: Key + Copy + Owned
   reward: F64,
   next: StateId?,
 ) {
-  proved require @has_ids_of(model) and @has_choices(model, except: pair)
+  proved require @has_ids_of(model)
+    and @has_choices(model, except: pair)
+    and @has_queued_work(except: none)
   proved require model.is_tried(pair)
   proved require if next is some(reached) { Int(reached) < model.state_count() }
   claim @fits(model)
@@ -110,6 +121,11 @@ internal fn Planner.sweep<State: Key + Copy + Owned, Action: Key + Copy + Owned>
   claim result == Planner.update.calls.size and result <= budget
   claim result == budget or @backlog() == 0
 
+  // Work that doesn't fit is kept for later.
+  claim every pair: PairId {
+    if (old @queue).has(pair) { @queue.has(pair) or Planner.update(pair: pair) called }
+  }
+
   for updates in 0..budget {
     invariant @fits(model)
 
@@ -126,7 +142,18 @@ fn Planner.update<State: Key + Copy + Owned, Action: Key + Copy + Owned>(
   model: Model<State, Action>,
   pair: PairId,
 ) {
-  proved require @fits(model) and model.is_tried(pair)
+  proved require @has_ids_of(model)
+    and @has_choices(model, except: none)
+    and @has_queued_work(except: pair)
+  proved require model.is_tried(pair) and not @queue.has(pair)
+
+  // The budget goes first where the pending change is largest.
+  proved require every other in @pairs {
+    if other.pending_change.abs() > @options.tolerance {
+      not (other.pending_change.abs() > @pairs[Int(pair)].pending_change.abs())
+    }
+  }
+
   claim @fits(model)
 
   // Adding the pending change would be quicker than a replay, but would pile up rounding errors.
@@ -185,7 +212,8 @@ fn Planner.best_choice(self, state: StateId) -> PairId {
 }
 
 fn Planner.set_pending_change(edit self, pair: PairId, change: F64) {
-  proved require Int(pair) < @pairs.size
+  proved require Int(pair) < @pairs.size and @has_queued_work(except: none)
+  claim @has_queued_work(except: none) and @queue.keeps_others(old @queue, pair)
 
   @pairs[Int(pair)].pending_change = change
 
@@ -207,7 +235,7 @@ internal spec fn Planner.fits<State: Key + Copy + Owned, Action: Key + Copy + Ow
   self,
   model: Model<State, Action>,
 ) -> Bool {
-  @has_ids_of(model) and @has_choices(model, except: none)
+  @has_ids_of(model) and @has_choices(model, except: none) and @has_queued_work(except: none)
 }
 
 // It has an estimate for each id. Each choice belongs to its state, and only tried pairs are
@@ -237,6 +265,20 @@ internal spec fn Planner.has_choices<State: Key + Copy + Owned, Action: Key + Co
   every pair: PairId {
     if pair != except and model.is_tried(pair) {
       @states.get(Int(model.state_of(pair))) is some(state) and not state.choices.is_empty()
+    }
+  }
+}
+
+// Each pair whose pending change is past the tolerance is queued, and no priority is out of date.
+internal spec fn Planner.has_queued_work(self, except: PairId?) -> Bool {
+  every pair: PairId {
+    if pair != except and Int(pair) < @pairs.size {
+      size = @pairs[Int(pair)].pending_change.abs()
+      if @queue.rank_of(pair) is some(rank) {
+        rank == size.ordered_bits()
+      } else {
+        not (size > @options.tolerance)
+      }
     }
   }
 }
