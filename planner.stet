@@ -29,10 +29,8 @@ pub type Planner {
 }
   claim @queue.is_valid()
   // Estimates only change in the updates that the budget counts.
-  claim every pub method except [sweep, update] {
-    @pairs.size >= old @pairs.size
-      and every at, before in old @pairs { identical(@pairs[at].value, before.value) }
-  }
+  claim every method except [sweep, update] { @keeps_estimates(old self, except: none) }
+  claim every method except [notice, set_choices] { @keeps_choices(old self, except: none) }
   // Work only leaves the queue in a sweep.
   claim every method except [sweep] { @queue.has_all_of(old @queue) }
 
@@ -76,12 +74,17 @@ internal fn Planner.notice<State: Key + Copy + Owned, Action: Key + Copy + Owned
   reward: F64,
   next: StateId?,
 ) {
-  proved require @has_ids_of(model)
-    and @has_choices(model, except: pair)
-    and @has_queued_work(except: none)
+  proved require @has_ids_of(model) and @has_choices(model, except: pair)
+  proved require @has_queued_work(except: none) and @has_state_values(except: none)
   proved require model.is_tried(pair)
   proved require if next is some(reached) { Int(reached) < model.state_count() }
   claim @fits(model)
+
+  // The pair becomes one of its state's choices, unless it's one already.
+  spec origin = model.state_of(pair)
+  spec choices = (old @states)[Int(origin)].choices
+  claim @states[Int(origin)].choices == if choices.has(pair) { choices } else { choices + [pair] }
+  claim @keeps_choices(old self, except: origin)
 
   // The pending change is the mean surprise of all the pair's tries, so this is a running mean.
   future = if next is some(reached) { @value(reached) } else { 0.0 }
@@ -105,6 +108,7 @@ internal fn Planner.set_choices<State: Key + Copy + Owned, Action: Key + Copy + 
   proved require @fits(model) and Int(state) < model.state_count()
   proved require every pair in choices { model.is_in(pair, state) }
   claim @fits(model)
+  claim @states[Int(state)].choices == choices and @keeps_choices(old self, except: state)
 
   @states[state.position(@states.size)].choices = choices
   @revalue(model, state)
@@ -142,9 +146,8 @@ fn Planner.update<State: Key + Copy + Owned, Action: Key + Copy + Owned>(
   model: Model<State, Action>,
   pair: PairId,
 ) {
-  proved require @has_ids_of(model)
-    and @has_choices(model, except: none)
-    and @has_queued_work(except: pair)
+  proved require @has_ids_of(model) and @has_choices(model, except: none)
+  proved require @has_queued_work(except: pair) and @has_state_values(except: none)
   proved require model.is_tried(pair) and not @queue.has(pair)
 
   // The budget goes first where the pending change is largest.
@@ -187,17 +190,42 @@ fn Planner.revalue<State: Key + Copy + Owned, Action: Key + Copy + Owned>(
   model: Model<State, Action>,
   state: StateId,
 ) {
-  proved require @fits(model)
+  proved require @has_ids_of(model) and @has_choices(model, except: none)
+  proved require @has_queued_work(except: none) and @has_state_values(except: state)
   proved require Int(state) < @states.size and not @states[Int(state)].choices.is_empty()
   claim @fits(model)
+
+  // Each pair that has led to the state gets its share of the change, once. No other gets any.
+  claim every pair: PairId {
+    change = @value(state) - (old self).value(state)
+    if Int(pair) < @pairs.size {
+      identical(@pending_change(pair), (old self).pending_after(model, pair, state, change))
+    }
+  }
 
   best = @best_choice(state)
   change = @estimate(best) - @value(state)
   if change == 0.0 { return }
 
   @states[state.position(@states.size)].value = @estimate(best)
-  for pair in model.predecessors(state) {
-    invariant @fits(model)
+  predecessors = model.predecessors(state)
+  for done, pair in predecessors {
+    invariant @has_ids_of(model) and @has_queued_work(except: none)
+    invariant @keeps_estimates(old self, except: none)
+    invariant every other: PairId {
+      if Int(other) < @pairs.size {
+        identical(
+          @pending_change(other),
+          if predecessors[..done].has(other) {
+            (old self).pending_after(model, other, state, change)
+          } else {
+            (old self).pending_change(other)
+          },
+        )
+      }
+    }
+
+    prove not predecessors[..done].has(pair)
 
     effect = @options.discount * model.tally(pair).chance_of(state) * change
     @set_pending_change(pair, @pending_change(pair) + effect)
@@ -235,7 +263,10 @@ internal spec fn Planner.fits<State: Key + Copy + Owned, Action: Key + Copy + Ow
   self,
   model: Model<State, Action>,
 ) -> Bool {
-  @has_ids_of(model) and @has_choices(model, except: none) and @has_queued_work(except: none)
+  @has_ids_of(model)
+    and @has_choices(model, except: none)
+    and @has_queued_work(except: none)
+    and @has_state_values(except: none)
 }
 
 // It has an estimate for each id. Each choice belongs to its state, and only tried pairs are
@@ -281,4 +312,58 @@ internal spec fn Planner.has_queued_work(self, except: PairId?) -> Bool {
       }
     }
   }
+}
+
+// Each state is worth its best choice, or the initial value if it has no choices yet.
+internal spec fn Planner.has_state_values(self, except: StateId?) -> Bool {
+  every id: StateId {
+    if id != except and Int(id) < @states.size {
+      state = @states[Int(id)]
+      if state.choices.is_empty() {
+        identical(state.value, @options.initial_value)
+      } else {
+        (any pair in state.choices {
+          Int(pair) < @pairs.size and is_same(@pairs[Int(pair)].value, state.value)
+        })
+          and every pair in state.choices {
+            Int(pair) < @pairs.size and not (@pairs[Int(pair)].value > state.value)
+          }
+      }
+    }
+  }
+}
+
+// This is ==, except that it's also true of two NaNs.
+internal spec fn is_same(a: F64, b: F64) -> Bool { a == b or identical(a, b) }
+
+internal spec fn Planner.keeps_estimates(self, before: Planner, except: PairId?) -> Bool {
+  @pairs.size >= before.pairs.size and every pair: PairId {
+    if pair != except and Int(pair) < before.pairs.size {
+      identical(@pairs[Int(pair)].value, before.pairs[Int(pair)].value)
+    }
+  }
+}
+
+internal spec fn Planner.keeps_choices(self, before: Planner, except: StateId?) -> Bool {
+  @states.size >= before.states.size and every state: StateId {
+    if state != except and Int(state) < before.states.size {
+      @states[Int(state)].choices == before.states[Int(state)].choices
+    }
+  }
+}
+
+// What a pair's pending change should be once a state's value has changed by this much.
+spec fn Planner.pending_after<State: Key + Copy + Owned, Action: Key + Copy + Owned>(
+  self,
+  model: Model<State, Action>,
+  pair: PairId,
+  state: StateId,
+  change: F64,
+) -> F64 {
+  require Int(pair) < @pairs.size
+
+  pending = @pairs[Int(pair)].pending_change
+  if change == 0.0 or not model.has_led_to(pair, state) { return pending }
+  tally = model.tally(pair)
+  pending + @options.discount * (F64(tally.arrivals[state]) / F64(tally.tries)) * change
 }
