@@ -90,8 +90,16 @@ internal fn Model.arrivals(self, state: State, action: Action, next: State) -> I
   @tally(pair).arrivals.get(reached) else 0
 }
 
+internal spec fn Model.total_reward(self, state: State, action: Action) -> F64 {
+  pair = @find_pair(state, action) else return 0.0
+  @tally(pair).total_reward
+}
+
 internal spec fn Model.has_counts_of(self, other: Model<State, Action>) -> Bool {
   @steps == other.steps
+    and (every state: State, action: Action {
+      identical(@total_reward(state, action), other.total_reward(state, action))
+    })
     and (every state: State, action: Action { @tries(state, action) == other.tries(state, action) })
     and (every state: State, action: Action {
       @endings(state, action) == other.endings(state, action)
@@ -227,6 +235,14 @@ internal fn Model.record(edit self, pair: PairId, reward: F64, next: StateId?) {
       == (old self).arrivals(s, a, n) + Int(
         (old self).find_pair(s, a) == pair and next is not none and (old self).find_state(n) == next
       )
+  }
+
+  claim every s: State, a: Action {
+    before = (old self).total_reward(s, a)
+    identical(
+      @total_reward(s, a),
+      if (old self).find_pair(s, a) == pair { before + reward } else { before },
+    )
   }
 
   @steps = next_step(@steps)

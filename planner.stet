@@ -130,8 +130,26 @@ internal fn Planner.sweep<State: Key + Copy + Owned, Action: Key + Copy + Owned>
     if (old @queue).has(pair) { @queue.has(pair) or Planner.update(pair: pair) called }
   }
 
+  claim if result <= 1 {
+    every pair: PairId {
+      if model.is_tried(pair) {
+        identical(@estimate(pair), (old self).estimate(pair))
+          or identical(@estimate(pair), (old self).target(model.tally(pair)))
+      }
+    }
+  }
+
   for updates in 0..budget {
     invariant @fits(model)
+    invariant if updates == 0 { identical(self, old self) }
+    invariant if updates == 1 {
+      every pair: PairId {
+        if model.is_tried(pair) {
+          identical(@estimate(pair), (old self).estimate(pair))
+            or identical(@estimate(pair), (old self).target(model.tally(pair)))
+        }
+      }
+    }
 
     pair = @queue.pop() else return updates
     @update(model, pair)
@@ -158,6 +176,8 @@ fn Planner.update<State: Key + Copy + Owned, Action: Key + Copy + Owned>(
   }
 
   claim @fits(model)
+  claim identical(@estimate(pair), (old self).target(model.tally(pair)))
+  claim @keeps_estimates(old self, except: pair)
 
   // Adding the pending change would be quicker than a replay, but would pile up rounding errors.
   @pairs[pair.position(@pairs.size)] = PairEstimate { value: @replay(model.tally(pair)) }
@@ -168,6 +188,7 @@ fn Planner.update<State: Key + Copy + Owned, Action: Key + Copy + Owned>(
 fn Planner.replay(self, tally: Tally) -> F64 {
   proved require tally.tries > 0
   proved require every next, _ in tally.arrivals { Int(next) < @states.size }
+  claim identical(result, @target(tally))
 
   (tally.total_reward + @options.discount * @total_future(tally)) / F64(tally.tries)
 }
@@ -178,6 +199,7 @@ fn Planner.total_future(self, tally: Tally) -> F64 {
 
   // True endings have no future value, whatever the states are worth.
   claim if tally.endings == tally.tries { result == 0.0 }
+  claim identical(result, @future_of(tally, tally.arrivals.size))
 
   var total = 0.0
   for next, count in tally.arrivals { total += F64(count) * @value(next) }
@@ -366,4 +388,18 @@ spec fn Planner.pending_after<State: Key + Copy + Owned, Action: Key + Copy + Ow
   if change == 0.0 or not model.has_led_to(pair, state) { return pending }
   tally = model.tally(pair)
   pending + @options.discount * (F64(tally.arrivals[state]) / F64(tally.tries)) * change
+}
+
+// What an update should make an estimate. Every try counts toward the mean, but only those that
+// arrived somewhere have a future.
+internal spec fn Planner.target(self, tally: Tally) -> F64 {
+  (tally.total_reward + @options.discount * @future_of(tally, tally.arrivals.size))
+    / F64(tally.tries)
+}
+
+// The total value of the arrivals at the first few of the states that a pair has led to.
+spec fn Planner.future_of(self, tally: Tally, count: Int) -> F64 {
+  if not 0 < count <= tally.arrivals.size { return 0.0 }
+  value = @states.get(Int(tally.arrivals.key_at(count - 1)))?.value else @options.initial_value
+  @future_of(tally, count - 1) + F64(tally.arrivals.value_at(count - 1)) * value
 }

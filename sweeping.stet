@@ -136,6 +136,16 @@ pub fn Learner.observe(
     }
   }
 
+  claim if succeeds {
+    every s: State, a: Action {
+      before = (old @model).total_reward(s, a)
+      identical(
+        @model.total_reward(s, a),
+        if s == state and a == action { before + reward } else { before },
+      )
+    }
+  }
+
   if Reward.of(reward) is none { fail InvalidReward { reward } }
   origin = @model.find_or_add_state(state)
   pair = @model.find_or_add_pair(origin, action)
@@ -168,6 +178,14 @@ pub fn Learner.plan(edit self, budget: Size) -> ignorable Int {
   claim result == budget or @backlog() == 0
   claim identical(@model, old @model)
 
+  // An estimate that one update has changed is its target, in which an ending has no future value.
+  claim if result <= 1 {
+    every s: State, a: Action {
+      identical(@estimate(s, a), (old self).estimate(s, a))
+        or identical(@estimate(s, a), (old self).target(s, a))
+    }
+  }
+
   @planner.sweep(@model, budget)
 }
 
@@ -198,4 +216,11 @@ pub fn Learner.endings(self, state: State, action: Action) -> Int { @model.endin
 // Returns how many of those tries led to next, whether the episode went on or was cut short there.
 pub fn Learner.arrivals(self, state: State, action: Action, next: State) -> Int {
   @model.arrivals(state, action, next)
+}
+
+// The claims above are written in terms of these definitions.
+
+spec fn Learner.target(self, state: State, action: Action) -> F64? {
+  pair = @model.find_pair(state, action) else return none
+  @planner.target(@model.tally(pair))
 }
