@@ -212,6 +212,7 @@ internal fn Model.record(edit self, pair: PairId, reward: F64, next: StateId?) {
 
   // No id changes, and nor does any other tally.
   claim @state_count() == (old self).state_count() and @pair_count() == (old self).pair_count()
+  claim every s: State, a: Action { @find_pair(s, a) == (old self).find_pair(s, a) }
   claim @is_tried(pair)
   claim every other: PairId {
     if Int(other) < @pair_count() {

@@ -139,7 +139,10 @@ internal fn Planner.sweep<State: Key + Copy + Owned, Action: Key + Copy + Owned>
     }
   }
 
+  claim @is_from_updates(old self) and @gives_endings_no_future(old self, model)
+
   for updates in 0..budget {
+    invariant @is_from_updates(old self) and @gives_endings_no_future(old self, model)
     invariant @fits(model)
     invariant if updates == 0 { identical(self, old self) }
     invariant if updates == 1 {
@@ -177,6 +180,7 @@ fn Planner.update<State: Key + Copy + Owned, Action: Key + Copy + Owned>(
 
   claim @fits(model)
   claim identical(@estimate(pair), (old self).target(model.tally(pair)))
+  claim is_mean_if_ended(@estimate(pair), model.tally(pair))
   claim @keeps_estimates(old self, except: pair)
 
   // Adding the pending change would be quicker than a replay, but would pile up rounding errors.
@@ -188,7 +192,7 @@ fn Planner.update<State: Key + Copy + Owned, Action: Key + Copy + Owned>(
 fn Planner.replay(self, tally: Tally) -> F64 {
   proved require tally.tries > 0
   proved require every next, _ in tally.arrivals { Int(next) < @states.size }
-  claim identical(result, @target(tally))
+  claim identical(result, @target(tally)) and is_mean_if_ended(result, tally)
 
   (tally.total_reward + @options.discount * @total_future(tally)) / F64(tally.tries)
 }
@@ -274,6 +278,10 @@ fn Planner.set_pending_change(edit self, pair: PairId, change: F64) {
 
 // Gives a first estimate to the states and pairs that the model has gained.
 internal fn Planner.grow_to(edit self, state_count: Size, pair_count: Size) {
+  claim every at in old @pairs.size..@pairs.size {
+    identical(@pairs[at], PairEstimate { value: @options.initial_value })
+  }
+
   @states.grow_to(state_count, StateEstimate { value: @options.initial_value })
   @pairs.grow_to(pair_count, PairEstimate { value: @options.initial_value })
 }
@@ -292,7 +300,7 @@ internal spec fn Planner.fits<State: Key + Copy + Owned, Action: Key + Copy + Ow
 }
 
 // It has an estimate for each id. Each choice belongs to its state, and only tried pairs are
-// queued.
+// queued or have been changed.
 internal spec fn Planner.has_ids_of<State: Key + Copy + Owned, Action: Key + Copy + Owned>(
   self,
   model: Model<State, Action>,
@@ -304,8 +312,13 @@ internal spec fn Planner.has_ids_of<State: Key + Copy + Owned, Action: Key + Cop
         every pair in @states[Int(state)].choices { model.is_in(pair, state) }
       }
     })
-    and every pair: PairId {
+    and (every pair: PairId {
       if @queue.rank_of(pair) is not none { model.is_tried(pair) }
+    })
+    and every pair: PairId {
+      if Int(pair) < @pairs.size and not model.is_tried(pair) {
+        identical(@pairs[Int(pair)], PairEstimate { value: @options.initial_value })
+      }
     }
 }
 
@@ -402,4 +415,36 @@ spec fn Planner.future_of(self, tally: Tally, count: Int) -> F64 {
   if not 0 < count <= tally.arrivals.size { return 0.0 }
   value = @states.get(Int(tally.arrivals.key_at(count - 1)))?.value else @options.initial_value
   @future_of(tally, count - 1) + F64(tally.arrivals.value_at(count - 1)) * value
+}
+
+// Each estimate is what it was, or the initial value if it's new, or just what an update made it.
+internal spec fn Planner.is_from_updates(self, before: Planner) -> Bool {
+  every at, now in @pairs {
+    identical(now.value, before.pairs.get(at)?.value else @options.initial_value)
+      or any Planner.update(updated, _, pair) returned _ {
+        Int(pair) == at and updated.pairs.get(at) is some(made) and identical(now.value, made.value)
+      }
+  }
+}
+
+// Whatever the states are worth, a pair that has always ended is worth just its mean reward.
+spec fn is_mean_if_ended(value: F64, tally: Tally) -> Bool {
+  if tally.endings == tally.tries { is_same(value, tally.total_reward / F64(tally.tries)) }
+}
+
+// A pair that has always ended is now worth just its mean reward, or else it's as it was.
+spec fn Planner.gives_endings_no_future<State: Key + Copy + Owned, Action: Key + Copy + Owned>(
+  self,
+  before: Planner,
+  model: Model<State, Action>,
+) -> Bool {
+  every pair: PairId {
+    if model.is_tried(pair) and model.tally(pair).endings == model.tally(pair).tries {
+      tally = model.tally(pair)
+      @pairs.get(Int(pair)) is some(now)
+        and before.pairs.get(Int(pair)) is some(was)
+        and (is_same(now.value, tally.total_reward / F64(tally.tries))
+          or identical(now.value, was.value))
+    }
+  }
 }

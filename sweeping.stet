@@ -9,7 +9,7 @@ must only panic explicitly
 
 import ./model { Model, PairId }
 import ./options as settings { max_reward }
-import ./planner { Planner }
+import ./planner { Planner, is_same }
 
 pub type Options = settings.Options
 
@@ -43,6 +43,7 @@ pub type Learner<State: Key + Copy + Owned, Action: Key + Copy + Owned> {
   planner: Planner,
 }
   claim @planner.fits(@model)
+  claim every pub method { @planner.is_from_updates(old @planner) }
   claim every pub method { identical(@planner.options, old @planner.options) }
 
 pub fn Learner.new(options: Options = Options {}) -> Learner<State, Action> {
@@ -146,6 +147,9 @@ pub fn Learner.observe(
     }
   }
 
+  // Whatever the budget, an action that has always ended gains no future value.
+  claim every s: State, a: Action { @has_no_future_if_ended(old self, s, a) }
+
   if Reward.of(reward) is none { fail InvalidReward { reward } }
   origin = @model.find_or_add_state(state)
   pair = @model.find_or_add_pair(origin, action)
@@ -166,6 +170,25 @@ pub fn Learner.observe(
 
   @planner.grow_to(@model.state_count(), @model.pair_count())
   prove @planner.fits(@model)
+  prove every s: State, a: Action {
+    if @model.find_pair(s, a) is some(found) {
+      if Int(found) < (old @model).pair_count() {
+        (old @model).find_pair(s, a) == found
+      } else {
+        (old @model).find_pair(s, a) is none
+      }
+    }
+  }
+
+  prove every s: State, a: Action {
+    if @model.find_pair(s, a) is some(found) {
+      identical(
+        @planner.estimate(found),
+        (old self).estimate(s, a) else @planner.options.initial_value,
+      )
+    }
+  }
+
   @model.record(pair, reward, next)
   @planner.notice(@model, pair, reward, next)
   @plan(@planner.options.budget)
@@ -185,6 +208,9 @@ pub fn Learner.plan(edit self, budget: Size) -> ignorable Int {
         or identical(@estimate(s, a), (old self).target(s, a))
     }
   }
+
+  // Whatever the budget, an action that has always ended gains no future value.
+  claim every s: State, a: Action { @has_no_future_if_ended(old self, s, a) }
 
   @planner.sweep(@model, budget)
 }
@@ -223,4 +249,18 @@ pub fn Learner.arrivals(self, state: State, action: Action, next: State) -> Int 
 spec fn Learner.target(self, state: State, action: Action) -> F64? {
   pair = @model.find_pair(state, action) else return none
   @planner.target(@model.tally(pair))
+}
+
+// If an action has always ended, its estimate is just its mean reward, or else hasn't been updated.
+spec fn Learner.has_no_future_if_ended(
+  self,
+  before: Learner<State, Action>,
+  state: State,
+  action: Action,
+) -> Bool {
+  tries = @tries(state, action)
+  if @estimate(state, action) is some(value) and @endings(state, action) == tries {
+    is_same(value, @model.total_reward(state, action) / F64(tries))
+      or identical(value, before.estimate(state, action) else @planner.options.initial_value)
+  }
 }
