@@ -39,6 +39,7 @@ pub type Tally {
   // Each try has exactly one outcome.
   claim @tries == @endings + @arrivals.values().sum()
   claim every _, count in @arrivals { count > 0 }
+  claim (@last_step == 0) == (@tries == 0)
 
 pub type Model<State: Key + Copy + Owned, Action: Key + Copy + Owned> {
   // Each state, with the pairs that have led to it.
@@ -95,8 +96,16 @@ internal spec fn Model.total_reward(self, state: State, action: Action) -> F64 {
   @tally(pair).total_reward
 }
 
+internal spec fn Model.last_step(self, state: State, action: Action) -> Int {
+  pair = @find_pair(state, action) else return 0
+  @tally(pair).last_step
+}
+
 internal spec fn Model.has_counts_of(self, other: Model<State, Action>) -> Bool {
   @steps == other.steps
+    and (every state: State, action: Action {
+      @last_step(state, action) == other.last_step(state, action)
+    })
     and (every state: State, action: Action {
       identical(@total_reward(state, action), other.total_reward(state, action))
     })
@@ -113,6 +122,11 @@ internal spec fn Model.has_counts_of(self, other: Model<State, Action>) -> Bool 
 internal spec fn Model.extends(self, earlier: Model<State, Action>) -> Bool {
   @states.size >= earlier.states.size
     and @pairs.size >= earlier.pairs.size
+    and (every state: State, action: Action {
+      found = @find_pair(state, action)
+      earlier.find_pair(state, action)
+        == if found is some(pair) and Int(pair) < earlier.pairs.size { found } else { none }
+    })
     and (every at in 0..earlier.states.size { @states.key_at(at) == earlier.states.key_at(at) })
     and every at in 0..@pairs.size {
       if at < earlier.pairs.size {
@@ -244,6 +258,11 @@ internal fn Model.record(edit self, pair: PairId, reward: F64, next: StateId?) {
       @total_reward(s, a),
       if (old self).find_pair(s, a) == pair { before + reward } else { before },
     )
+  }
+
+  claim every s: State, a: Action {
+    @last_step(s, a)
+      == if (old self).find_pair(s, a) == pair { @steps } else { (old self).last_step(s, a) }
   }
 
   @steps = next_step(@steps)

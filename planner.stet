@@ -277,13 +277,19 @@ fn Planner.set_pending_change(edit self, pair: PairId, change: F64) {
 }
 
 // Gives a first estimate to the states and pairs that the model has gained.
-internal fn Planner.grow_to(edit self, state_count: Size, pair_count: Size) {
+internal fn Planner.grow_to_fit<State: Key + Copy + Owned, Action: Key + Copy + Owned>(
+  edit self,
+  model: Model<State, Action>,
+  earlier: ProofOnly<Model<State, Action>>,
+) {
+  proved require @fits(earlier) and model.extends(earlier)
+  claim @fits(model)
   claim every at in old @pairs.size..@pairs.size {
     identical(@pairs[at], PairEstimate { value: @options.initial_value })
   }
 
-  @states.grow_to(state_count, StateEstimate { value: @options.initial_value })
-  @pairs.grow_to(pair_count, PairEstimate { value: @options.initial_value })
+  @states.grow_to(model.state_count(), StateEstimate { value: @options.initial_value })
+  @pairs.grow_to(model.pair_count(), PairEstimate { value: @options.initial_value })
 }
 
 // The claims above are written in terms of these definitions.
@@ -377,6 +383,10 @@ internal spec fn Planner.keeps_estimates(self, before: Planner, except: PairId?)
       identical(@pairs[Int(pair)].value, before.pairs[Int(pair)].value)
     }
   }
+}
+
+internal spec fn Planner.choices(self, state: StateId) -> [PairId] {
+  if Int(state) < @states.size { @states[Int(state)].choices } else { [] }
 }
 
 internal spec fn Planner.keeps_choices(self, before: Planner, except: StateId?) -> Bool {

@@ -7,7 +7,7 @@ pub module
 // guard that needs a claim goes in a function that isn't generic. test/importer.sh checks that.
 must only panic explicitly
 
-import ./model { Model, PairId }
+import ./model { Model, PairId, StateId }
 import ./options as settings { max_reward }
 import ./planner { Planner, is_same }
 
@@ -70,18 +70,81 @@ pub fn Learner.recommend(edit self, state: State, allowed: [Action]) -> Action? 
   claim Planner.update never called
   claim @model.has_counts_of(old @model)
 
+  // The first untried action goes first. None scores higher, or ties and has waited longer.
+  claim if allowed.first_where(action => (old self).tries(state, action) == 0) is some(untried) {
+    result == untried
+  }
+
+  claim if result is some(action) {
+    every other in allowed { not (old self).outranks(state, other, action) }
+  }
+
+  // The bonus never leaks into an estimate.
+  claim every s: State, a: Action { identical(@estimate(s, a), (old self).estimate(s, a)) }
+
+  claim if allowed.is_empty() { identical(self, old self) } else { @plans_by(state, allowed) }
+
   if allowed.is_empty() { return none }
-  origin = @model.find_or_add_state(state)
-  choices = @model.find_or_add_pairs(origin, allowed)
-  @planner.grow_to(@model.state_count(), @model.pair_count())
-  chosen = choices.find_max_by(pair => @rank(pair)) else never
+  (origin, choices) = @find_or_add_choices(state, allowed)
+  chosen = @find_highest_ranked(choices)
+  prove every at, pair in choices {
+    identical(@rank(pair).0, (old self).score(state, allowed[at]))
+      and @rank(pair).1 == (old self).waited(state, allowed[at])
+  }
+
+  prove every other in allowed { not (old self).outranks(state, other, allowed[chosen]) }
+  prove every at, pair in choices {
+    @model.is_tried(pair) == ((old self).tries(state, allowed[at]) > 0)
+  }
+
   @planner.set_choices(@model, origin, choices)
   allowed[chosen]
+}
+
+// Gives ids to a state and its allowed actions, which changes nothing that a caller can read.
+fn Learner.find_or_add_choices(
+  edit self,
+  state: State,
+  allowed: [Action],
+) -> (StateId, List<PairId>) {
+  claim @model.find_state(state) == result.0 and result.1.size == allowed.size
+  claim every at, pair in result.1 {
+    @model.is_in(pair, result.0) and @model.find_pair(state, allowed[at]) == pair
+  }
+
+  claim @model.has_counts_of(old @model) and @planner.is_from_updates(old @planner)
+  claim every s: State, a: Action { identical(@estimate(s, a), (old self).estimate(s, a)) }
+
+  origin = @model.find_or_add_state(state)
+  choices = @model.find_or_add_pairs(origin, allowed)
+  @planner.grow_to_fit(@model, proof_only(old @model))
+  (origin, choices)
+}
+
+fn Learner.find_highest_ranked(self, choices: [PairId]) -> Int {
+  proved require not choices.is_empty()
+    and every pair in choices { Int(pair) < @model.pair_count() }
+  claim 0 <= result < choices.size
+  claim if choices.find_where(pair => not @model.is_tried(pair)) is some(untried) {
+    result == untried
+  }
+
+  claim every pair in choices {
+    (other, best) = (@rank(pair), @rank(choices[result]))
+    not (other.0 > best.0 or (other.0 == best.0 and other.1 > best.1))
+  }
+
+  choices.find_max_by(pair => @rank(pair)) else never
 }
 
 // Returns a pair's estimate plus its bonus, and then how long it has waited, which breaks ties.
 fn Learner.rank(self, pair: PairId) -> (F64, Int) {
   proved require Int(pair) < @model.pair_count()
+  claim if @model.is_tried(pair) {
+    result.1 < @model.steps
+  } else {
+    result == (F64.infinity(), @model.steps)
+  }
 
   waited = @model.steps_since_try(pair)
   estimate = @estimate_if_tried(pair) else return (F64.infinity(), waited)
@@ -93,6 +156,11 @@ fn Learner.rank(self, pair: PairId) -> (F64, Int) {
 pub fn Learner.best_known(self, state: State, allowed: [Action]) -> Action? {
   claim (result is none) == allowed.all(action => @tries(state, action) == 0)
   claim if result is some(action) { allowed.has(action) and @tries(state, action) > 0 }
+  claim if result is some(action) and @estimate(state, action) is some(best) {
+    every other in allowed {
+      if @estimate(state, other) is some(value) { not (value > best) }
+    }
+  }
 
   tried = allowed.filter_map(action => some((action, try @estimate(state, action))))
   (try tried.max_by(((_, estimate)) => estimate)).0
@@ -147,6 +215,13 @@ pub fn Learner.observe(
     }
   }
 
+  // This action's bonus starts again, and every other has waited one step longer.
+  claim if succeeds {
+    every s: State, a: Action {
+      @waited(s, a) == if s == state and a == action { 0 } else { (old self).waited(s, a) + 1 }
+    }
+  }
+
   // Whatever the budget, an action that has always ended gains no future value.
   claim every s: State, a: Action { @has_no_future_if_ended(old self, s, a) }
 
@@ -168,7 +243,7 @@ pub fn Learner.observe(
       == (outcome == :continued(n) or outcome == :cut_short(n))
   }
 
-  @planner.grow_to(@model.state_count(), @model.pair_count())
+  @planner.grow_to_fit(@model, proof_only(old @model))
   prove @planner.fits(@model)
   prove every s: State, a: Action {
     if @model.find_pair(s, a) is some(found) {
@@ -263,4 +338,27 @@ spec fn Learner.has_no_future_if_ended(
     is_same(value, @model.total_reward(state, action) / F64(tries))
       or identical(value, before.estimate(state, action) else @planner.options.initial_value)
   }
+}
+
+// How many reports there have been since the action's latest try, or in all if it's untried.
+spec fn Learner.waited(self, state: State, action: Action) -> Int {
+  @model.steps - @model.last_step(state, action)
+}
+
+spec fn Learner.score(self, state: State, action: Action) -> F64 {
+  estimate = @estimate(state, action) else return F64.infinity()
+  estimate + @planner.options.exploration * F64(@waited(state, action)).sqrt()
+}
+
+spec fn Learner.outranks(self, state: State, a: Action, b: Action) -> Bool {
+  @score(state, a) > @score(state, b)
+    or (@score(state, a) == @score(state, b) and @waited(state, a) > @waited(state, b))
+}
+
+// The state's value comes from just these actions.
+spec fn Learner.plans_by(self, state: State, allowed: [Action]) -> Bool {
+  origin = @model.find_state(state) else return false
+  choices = @planner.choices(origin)
+  choices.size == allowed.size
+    and every at, pair in choices { @model.find_pair(state, allowed[at]) == pair }
 }
