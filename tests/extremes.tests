@@ -1,0 +1,44 @@
+// The proofs don't rule out an overflow or a NaN, and the plain version only has small rewards.
+
+import random
+import sweeping { Learner, Options, Outcome }
+
+const extremes: List<F64> = [1e250, -1e250, 1.0, 0.0, -0.0, 5e-324]
+
+test "any mix of extreme numbers gives finite estimates" (seed: u32) {
+  var rng = random.new(seed)
+  var learner = Learner<Int, Bool>.new(Options {
+    discount: [0.0, 0.5, F64(1.0).nextafter(0.0)][rng.below(3)],
+    budget: rng.below(10),
+    exploration: extreme(edit rng).abs(),
+    tolerance: extreme(edit rng).abs(),
+    initial_value: extreme(edit rng),
+  })
+
+  for _ in 0..200 {
+    state = rng.below(4)
+    action = learner.recommend(state, [false, true]) else panic("both actions are allowed")
+    outcome: Outcome<Int> = if rng.chance(0.1) { :ended } else { :continued(rng.below(5)) }
+    learner.observe(state, action, extreme(edit rng), outcome)
+    expect learner.estimate(state, action) is some(value) and value.is_finite()
+  }
+}
+
+fn extreme(edit rng: random.Rng) -> F64 { extremes[rng.below(extremes.size)] }
+
+test "an ending is worth exactly its reward, however much the unexplored is worth" {
+  var learner = Learner<Int, Int>.new(Options { tolerance: 0.0, initial_value: each(extremes) })
+  reward = each(extremes)
+  learner.observe(0, 0, reward, :ended)
+  expect learner.estimate(0, 0) == reward
+}
+
+test "a huge budget stops when the work does, even after a long chain" {
+  var learner = Learner<Int, Int>.new(Options { discount: 0.9999, budget: 1 << 56 })
+  for state in 0..10_000 {
+    expect learner.observe(state, 0, 0.0, :continued(state + 1)) == 0
+  }
+
+  expect learner.observe(10_000, 0, 1.0, :ended) == 10_001
+  expect learner.estimate(0, 0) is some(value) and value.is_near(F64(0.9999).powi(10_000), 1e-9)
+}
