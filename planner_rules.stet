@@ -1,0 +1,168 @@
+// The definitions that the planner's claims are written in. None of them is ever compiled.
+
+part of planner
+
+// What always holds between a learner's planner and its model.
+internal spec fn Planner.fits<State: Key + Copy + Owned, Action: Key + Copy + Owned>(
+  self,
+  model: Model<State, Action>,
+) -> Bool {
+  @has_ids_of(model)
+    and @has_choices(model, except: none)
+    and @has_queued_work(except: none)
+    and @has_state_values(except: none)
+}
+
+// It has an estimate for each id. Each choice belongs to its state, and only tried pairs are
+// queued or have been changed.
+internal spec fn Planner.has_ids_of<State: Key + Copy + Owned, Action: Key + Copy + Owned>(
+  self,
+  model: Model<State, Action>,
+) -> Bool {
+  @pairs.size == model.pair_count()
+    and @states.size == model.state_count()
+    and (every state: StateId {
+      if Int(state) < @states.size {
+        every pair in @states[Int(state)].choices { model.is_in(pair, state) }
+      }
+    })
+    and (every pair: PairId {
+      if @queue.rank_of(pair) is not none { model.is_tried(pair) }
+    })
+    and every pair: PairId {
+      if Int(pair) < @pairs.size and not model.is_tried(pair) {
+        identical(@pairs[Int(pair)], PairEstimate { value: @options.initial_value })
+      }
+    }
+}
+
+// Each state where an action was tried has some choice.
+internal spec fn Planner.has_choices<State: Key + Copy + Owned, Action: Key + Copy + Owned>(
+  self,
+  model: Model<State, Action>,
+  except: PairId?,
+) -> Bool {
+  every pair: PairId {
+    if pair != except and model.is_tried(pair) {
+      @states.get(Int(model.state_of(pair))) is some(state) and not state.choices.is_empty()
+    }
+  }
+}
+
+// Each pair whose pending change is past the tolerance is queued, and no priority is out of date.
+internal spec fn Planner.has_queued_work(self, except: PairId?) -> Bool {
+  every pair: PairId {
+    if pair != except and Int(pair) < @pairs.size {
+      size = @pairs[Int(pair)].pending_change.abs()
+      if @queue.rank_of(pair) is some(rank) {
+        rank == size.ordered_bits()
+      } else {
+        not (size > @options.tolerance)
+      }
+    }
+  }
+}
+
+// Each state is worth its best choice, or the initial value if it has no choices yet.
+internal spec fn Planner.has_state_values(self, except: StateId?) -> Bool {
+  every id: StateId {
+    if id != except and Int(id) < @states.size {
+      state = @states[Int(id)]
+      if state.choices.is_empty() {
+        identical(state.value, @options.initial_value)
+      } else {
+        (any pair in state.choices {
+          Int(pair) < @pairs.size and is_same(@pairs[Int(pair)].value, state.value)
+        })
+          and every pair in state.choices {
+            Int(pair) < @pairs.size and not (@pairs[Int(pair)].value > state.value)
+          }
+      }
+    }
+  }
+}
+
+// This is ==, except that it's also true of two NaNs.
+internal spec fn is_same(a: F64, b: F64) -> Bool { a == b or identical(a, b) }
+
+internal spec fn Planner.keeps_estimates(self, before: Planner, except: PairId?) -> Bool {
+  @pairs.size >= before.pairs.size and every pair: PairId {
+    if pair != except and Int(pair) < before.pairs.size {
+      identical(@pairs[Int(pair)].value, before.pairs[Int(pair)].value)
+    }
+  }
+}
+
+internal spec fn Planner.choices(self, state: StateId) -> [PairId] {
+  if Int(state) < @states.size { @states[Int(state)].choices } else { [] }
+}
+
+internal spec fn Planner.keeps_choices(self, before: Planner, except: StateId?) -> Bool {
+  @states.size >= before.states.size and every state: StateId {
+    if state != except and Int(state) < before.states.size {
+      @states[Int(state)].choices == before.states[Int(state)].choices
+    }
+  }
+}
+
+// What a pair's pending change should be once a state's value has changed by this much.
+spec fn Planner.pending_after<State: Key + Copy + Owned, Action: Key + Copy + Owned>(
+  self,
+  model: Model<State, Action>,
+  pair: PairId,
+  state: StateId,
+  change: F64,
+) -> F64 {
+  require Int(pair) < @pairs.size
+
+  pending = @pairs[Int(pair)].pending_change
+  if change == 0.0 or not model.has_led_to(pair, state) { return pending }
+  tally = model.tally(pair)
+  pending + @options.discount * (F64(tally.arrivals[state]) / F64(tally.tries)) * change
+}
+
+// What an update should make an estimate. Every try counts toward the mean, but only those that
+// arrived somewhere have a future.
+internal spec fn Planner.target(self, tally: Tally) -> F64 {
+  (tally.total_reward + @options.discount * @future_of(tally, tally.arrivals.size))
+    / F64(tally.tries)
+}
+
+// The total value of the arrivals at the first few of the states that a pair has led to.
+spec fn Planner.future_of(self, tally: Tally, count: Int) -> F64 {
+  if not 0 < count <= tally.arrivals.size { return 0.0 }
+  value = @states.get(Int(tally.arrivals.key_at(count - 1)))?.value else @options.initial_value
+  @future_of(tally, count - 1) + F64(tally.arrivals.value_at(count - 1)) * value
+}
+
+// Each estimate is what it was, or the initial value if it's new, or just what an update made it.
+internal spec fn Planner.is_from_updates(self, before: Planner) -> Bool {
+  every at, now in @pairs {
+    identical(now.value, before.pairs.get(at)?.value else @options.initial_value)
+      or any Planner.update(updated, _, pair) returned _ {
+        Int(pair) == at and updated.pairs.get(at) is some(made) and identical(now.value, made.value)
+      }
+  }
+}
+
+// Whatever the states are worth, a pair that has always ended is worth just its mean reward.
+spec fn is_mean_if_ended(value: F64, tally: Tally) -> Bool {
+  if tally.endings == tally.tries { is_same(value, tally.total_reward / F64(tally.tries)) }
+}
+
+// A pair that has always ended is now worth just its mean reward, or else it's as it was.
+spec fn Planner.gives_endings_no_future<State: Key + Copy + Owned, Action: Key + Copy + Owned>(
+  self,
+  before: Planner,
+  model: Model<State, Action>,
+) -> Bool {
+  every pair: PairId {
+    if model.is_tried(pair) and model.tally(pair).endings == model.tally(pair).tries {
+      tally = model.tally(pair)
+      @pairs.get(Int(pair)) is some(now)
+        and before.pairs.get(Int(pair)) is some(was)
+        and (is_same(now.value, tally.total_reward / F64(tally.tries))
+          or identical(now.value, was.value))
+    }
+  }
+}
