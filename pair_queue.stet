@@ -70,6 +70,7 @@ fn PairQueue.sift(edit self, start: Size, entry: Entry) {
 
   var at = start
   while at > 0 {
+    // The gap moves, and every other entry stays in order around it.
     invariant @has_gap(at, entry.pair) and @keeps_others(old self, entry.pair)
 
     parent = (at - 1) / 2
@@ -80,6 +81,8 @@ fn PairQueue.sift(edit self, start: Size, entry: Entry) {
 
   while @higher_child(at) is some(child) and @heap[child].rank > entry.rank {
     invariant @has_gap(at, entry.pair) and @keeps_others(old self, entry.pair)
+
+    // The entry has no need to go any higher.
     invariant at == 0 or @heap[(at - 1) / 2].rank >= entry.rank
     decreases @heap.size - at
 
