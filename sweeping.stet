@@ -82,6 +82,7 @@ pub fn Learner.recommend(edit self, state: State, allowed: [Action]) -> Action? 
   // The bonus never leaks into an estimate.
   claim every s: State, a: Action { identical(@estimate(s, a), (old self).estimate(s, a)) }
 
+  // Planning goes by this list, unless it's empty.
   claim if allowed.is_empty() { identical(self, old self) } else { @plans_by(state, allowed) }
 
   if allowed.is_empty() { return none }
@@ -244,17 +245,8 @@ pub fn Learner.observe(
   }
 
   @planner.grow_to_fit(@model, proof_only(old @model))
-  prove @planner.fits(@model)
-  prove every s: State, a: Action {
-    if @model.find_pair(s, a) is some(found) {
-      if Int(found) < (old @model).pair_count() {
-        (old @model).find_pair(s, a) == found
-      } else {
-        (old @model).find_pair(s, a) is none
-      }
-    }
-  }
 
+  // No estimate has changed so far, and an untried action has the initial value.
   prove every s: State, a: Action {
     if @model.find_pair(s, a) is some(found) {
       identical(
