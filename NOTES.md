@@ -13,6 +13,7 @@
 5. The budget goes first where it changes an estimate most, and work that doesn't fit is kept for later.
 6. An action's bonus grows while I don't try it, and never leaks into the estimates.
 7. A report that's refused changes nothing.
+8. No valid call panics or hangs.
 
 ## Other rules
 - In `recommend`, a tie goes to the action that has waited longest, and untried actions go in the order listed. In `best_known`, a tie goes to the first one listed.
