@@ -108,7 +108,8 @@ fn Learner.find_or_add_choices(
   state: State,
   allowed: [Action],
 ) -> (StateId, List<PairId>) {
-  claim @model.find_state(state) == result.0 and result.1.size == allowed.size
+  claim result.1.size == allowed.size
+  claim @model.find_state(state) == result.0
   claim every at, pair in result.1 {
     @model.is_in(pair, result.0) and @model.find_pair(state, allowed[at]) == pair
   }
@@ -123,8 +124,8 @@ fn Learner.find_or_add_choices(
 }
 
 fn Learner.find_highest_ranked(self, choices: [PairId]) -> Int {
-  proved require not choices.is_empty()
-    and every pair in choices { Int(pair) < @model.pair_count() }
+  require not choices.is_empty()
+  proved require every pair in choices { Int(pair) < @model.pair_count() }
   claim 0 <= result < choices.size
   claim if choices.find_where(pair => not @model.is_tried(pair)) is some(untried) {
     result == untried

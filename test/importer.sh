@@ -13,5 +13,8 @@ stet add "$package" local/sweeping >../added.txt 2>&1 || { cat ../added.txt; exi
 if grep -E 'unproved guard|may not terminate' ../added.txt; then exit 1; fi
 
 sed -n '/^```stet$/,/^```$/p' "$package/README.md" | grep -v '^```' >src/main.stet
-stet release
+stet release >../released.txt 2>&1 || { cat ../released.txt; exit 1; }
 test "$(out/main)" = water
+
+# A user shouldn't have to wait for our proofs, or depend on them passing for their own types.
+if grep -E '^Proved .* claims?' ../released.txt; then exit 1; fi
