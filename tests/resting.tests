@@ -1,7 +1,8 @@
 // With no new reports, planning has to run out of work. The proofs only show that it stops when the
 // budget does.
 
-import sweeping { Learner, Options }
+import random
+import sweeping { Learner, Options, Outcome }
 
 // Reports two laps of a loop through the states 0 to 3.
 fn report_two_laps(edit learner: Learner<Int, Int>, unit: F64) {
@@ -24,4 +25,78 @@ test "rounding errors in a loop don't keep the budget from a real report" {
   learner.observe(9, 0, 0.01, :ended)
   learner.plan(10_000)
   expect learner.estimate(9, 0) == 0.01
+}
+
+// In these worlds each state has one action.
+data Report { state: Int, reward: F64, outcome: Outcome<Int> }
+
+const jackpot = -1
+
+// Returns the reports from a loop whose second half pays the opposite of its first. A gain and a
+// loss then chase each other round it, and neither catches up to cancel the other.
+fn mirrored_loop(edit rng: random.Rng, discount: F64, unit: F64) -> List<Report> {
+  half = List.filled_by(rng.between(2, 6), _ => F64(rng.between(-9, 9)) * unit)
+  rewards = half + half.map(reward => -reward)
+  prize = 1e6 * unit
+  (repeats, detour) = (rng.between(1, 30), rng.below(4))
+
+  var reports: List<Report> = [Report { state: jackpot, reward: prize, outcome: :ended }]
+  for state, reward in rewards {
+    reports.grow_by(repeats, Report {
+      state,
+      reward,
+      outcome: :continued((state + 1) % rewards.size),
+    })
+
+    match detour {
+      0 => reports.push(Report { state, reward, outcome: :ended })
+      1 => reports.push(Report { state, reward, outcome: :cut_short(state) })
+      // The price cancels the prize, which leaves a small estimate with large rounding errors.
+      2 => reports.push(Report { state, reward: -discount * prize, outcome: :continued(jackpot) })
+      else => {}
+    }
+  }
+
+  reports
+}
+
+// An empty backlog would be easy to get by dropping work, so this checks that none is left to do.
+fn expect_settled(learner: Learner<Int, Int>, discount: F64, reports: [Report]) {
+  for state, tries in reports.group_by(report => report.state) {
+    terms = tries.map(report => report.reward) + tries.map(report => match report.outcome {
+      :continued(next) | :cut_short(next) => discount * value_of(learner, next)
+      :ended => 0.0
+    })
+
+    size = terms.sum(term => term.abs()) / F64(tries.size) + F64.smallest_normal()
+    expect value_of(learner, state).is_near(terms.sum() / F64(tries.size), 1e-14 * size)
+  }
+}
+
+fn value_of(learner: Learner<Int, Int>, state: Int) -> F64 {
+  learner.estimate(state, 0) else panic("every state has been reported")
+}
+
+test "loops of any scale come to rest at the right estimates" (seed: u32) {
+  var rng = random.new(seed)
+  for unit in [1e-320, 1.0, 1e12, 1e240] {
+    discount = [0.5, 0.9, 0.95, 0.99][rng.below(4)]
+    reports = mirrored_loop(edit rng, discount, unit)
+    var learner = Learner<Int, Int>.new(Options { discount, budget: rng.below(2), tolerance: 0.0 })
+    for report in reports {
+      learner.observe(report.state, 0, report.reward, report.outcome)
+    }
+
+    learner.plan(100_000)
+    expect learner.backlog() == 0
+    expect_settled(learner, discount, reports)
+  }
+}
+
+test "a small change to a large value still spreads back, at a discount of almost 1" {
+  var learner = Learner<Int, Int>.new(Options { discount: F64(1.0).nextafter(0.0) })
+  for state in 0..10 { learner.observe(state, 0, 0.0, :continued(state + 1)) }
+  learner.observe(10, 0, 1e9, :ended)
+  learner.observe(10, 0, 1e9 + 0.02, :ended)
+  expect value_of(learner, 0).is_near(1e9 + 0.01, 1e-4)
 }
