@@ -14,6 +14,7 @@
 6. An action's bonus grows while I don't try it, and never leaks into the estimates.
 7. A report that's refused changes nothing.
 8. No valid call panics or hangs.
+9. If I stop reporting and keep planning, the backlog empties.
 
 ## Other rules
 - In `recommend`, a tie goes to the action that has waited longest, and untried actions go in the order listed. In `best_known`, a tie goes to the first one listed.

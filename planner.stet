@@ -136,7 +136,7 @@ internal fn Planner.sweep<State: Key + Copy + Owned, Action: Key + Copy + Owned>
     every pair: PairId {
       if model.is_tried(pair) {
         identical(@estimate(pair), (old self).estimate(pair))
-          or identical(@estimate(pair), (old self).target(model.tally(pair)))
+          or (old self).may_update_to(model.tally(pair), (old self).estimate(pair), @estimate(pair))
       }
     }
   }
@@ -151,7 +151,11 @@ internal fn Planner.sweep<State: Key + Copy + Owned, Action: Key + Copy + Owned>
       every pair: PairId {
         if model.is_tried(pair) {
           identical(@estimate(pair), (old self).estimate(pair))
-            or identical(@estimate(pair), (old self).target(model.tally(pair)))
+            or (old self).may_update_to(
+              model.tally(pair),
+              (old self).estimate(pair),
+              @estimate(pair),
+            )
         }
       }
     }
@@ -181,35 +185,56 @@ fn Planner.update<State: Key + Copy + Owned, Action: Key + Copy + Owned>(
   }
 
   claim @fits(model)
-  claim identical(@estimate(pair), (old self).target(model.tally(pair)))
+  claim (old self).may_update_to(model.tally(pair), (old self).estimate(pair), @estimate(pair))
   claim is_mean_if_ended(@estimate(pair), model.tally(pair))
   claim @keeps_estimates(old self, except: pair)
 
   // Adding the pending change would be quicker than a replay, but would pile up rounding errors.
-  @pairs[pair.position(@pairs.size)] = PairEstimate { value: @replay(model.tally(pair)) }
+  value = @replay(model.tally(pair), @estimate(pair))
+  @pairs[pair.position(@pairs.size)] = PairEstimate { value }
   @revalue(model, model.state_of(pair))
 }
 
-// Returns the mean, over a pair's tries, of the reward plus the discounted value of what came next.
-fn Planner.replay(self, tally: Tally) -> F64 {
+// Returns a pair's next estimate. Its target is the mean, over its tries, of the reward plus the
+// discounted value of what came next.
+fn Planner.replay(self, tally: Tally, estimate: F64) -> F64 {
   proved require tally.tries > 0
   proved require every next, _ in tally.arrivals { Int(next) < @states.size }
-  claim identical(result, @target(tally)) and is_mean_if_ended(result, tally)
+  claim @may_update_to(tally, estimate, result) and is_mean_if_ended(result, tally)
 
-  (tally.total_reward + @options.discount * @total_future(tally)) / F64(tally.tries)
+  (future, future_size) = @total_future(tally)
+  target = (tally.total_reward + @options.discount * future) / F64(tally.tries)
+  if tally.endings == tally.tries { return target }
+
+  // This is more than twice the most that rounding can have moved the target.
+  size = (tally.total_reward.abs() + @options.discount * future_size) / F64(tally.tries)
+  slack = (F64(tally.arrivals.size) + 4.0) * F64.epsilon() * (size + F64.smallest_normal())
+
+  // A change dies out because the discount takes a little off it at each update. If rounding could
+  // put that back, the change might go round a loop forever, so it stops just short of the target.
+  if (target - estimate).abs() * (1.0 - @options.discount) <= slack {
+    estimate.clamp(target - slack, target + slack)
+  } else {
+    target
+  }
 }
 
-// Adds up the value of what came next, over a pair's tries.
-fn Planner.total_future(self, tally: Tally) -> F64 {
+// Adds up the value of what came next, over a pair's tries, with its sign and then without.
+fn Planner.total_future(self, tally: Tally) -> (F64, F64) {
   proved require every next, _ in tally.arrivals { Int(next) < @states.size }
 
   // True endings have no future value, whatever the states are worth.
-  claim if tally.endings == tally.tries { result == 0.0 }
+  claim if tally.endings == tally.tries { result.0 == 0.0 }
   claim identical(result, @future_of(tally, tally.arrivals.size))
 
-  var total = 0.0
-  for next, count in tally.arrivals { total += F64(count) * @value(next) }
-  total
+  var total = 0.0, size = 0.0
+  for next, count in tally.arrivals {
+    term = F64(count) * @value(next)
+    total += term
+    size += term.abs()
+  }
+
+  (total, size)
 }
 
 // Sets a state's value from its choices, and passes any change back to the pairs that lead to it.

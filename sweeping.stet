@@ -269,11 +269,10 @@ pub fn Learner.plan(edit self, budget: Size) -> ignorable Int {
   claim result == budget or @backlog() == 0
   claim identical(@model, old @model)
 
-  // An estimate that one update has changed is its target, in which an ending has no future value.
+  // One update takes an estimate to its target, in which an ending has no future value.
   claim if result <= 1 {
     every s: State, a: Action {
-      identical(@estimate(s, a), (old self).estimate(s, a))
-        or identical(@estimate(s, a), (old self).target(s, a))
+      identical(@estimate(s, a), (old self).estimate(s, a)) or @has_updated(old self, s, a)
     }
   }
 
@@ -314,9 +313,16 @@ pub fn Learner.arrivals(self, state: State, action: Action, next: State) -> Int 
 
 // The claims above are written in terms of these definitions.
 
-spec fn Learner.target(self, state: State, action: Action) -> F64? {
-  pair = @model.find_pair(state, action) else return none
-  @planner.target(@model.tally(pair))
+spec fn Learner.has_updated(
+  self,
+  before: Learner<State, Action>,
+  state: State,
+  action: Action,
+) -> Bool {
+  pair = before.model.find_pair(state, action) else return false
+  before.estimate(state, action) is some(was)
+    and @estimate(state, action) is some(now)
+    and before.planner.may_update_to(before.model.tally(pair), was, now)
 }
 
 // If an action has always ended, its estimate is just its mean reward, or else hasn't been updated.
