@@ -87,6 +87,7 @@ internal fn Planner.notice<State: Key + Copy + Owned, Action: Key + Copy + Owned
   spec choices = (old @states)[Int(origin)].choices
   claim @states[Int(origin)].choices == if choices.has(pair) { choices } else { choices + [pair] }
   claim @keeps_choices(old self, except: origin)
+  claim @passes_back(old self, model, origin, except: pair)
 
   // The pending change is the mean surprise of all the pair's tries, so this is a running mean.
   future = if next is some(reached) { @value(reached) } else { 0.0 }
@@ -111,6 +112,7 @@ internal fn Planner.set_choices<State: Key + Copy + Owned, Action: Key + Copy + 
   proved require every pair in choices { model.is_in(pair, state) }
   claim @fits(model)
   claim @states[Int(state)].choices == choices and @keeps_choices(old self, except: state)
+  claim @passes_back(old self, model, state, except: none)
 
   @states[state.position(@states.size)].choices = choices
   @revalue(model, state)
@@ -189,6 +191,11 @@ fn Planner.update<State: Key + Copy + Owned, Action: Key + Copy + Owned>(
   claim is_mean_if_ended(@estimate(pair), model.tally(pair))
   claim @keeps_estimates(old self, except: pair)
 
+  // The change spreads back, and the pair's own pending change starts again from nothing.
+  spec origin = model.state_of(pair)
+  claim @passes_back(old self, model, origin, except: pair)
+  claim @adds_share(old self, model, origin, pair, pending: 0.0)
+
   // Adding the pending change would be quicker than a replay, but would pile up rounding errors.
   value = @replay(model.tally(pair), @estimate(pair))
   @pairs[pair.position(@pairs.size)] = PairEstimate { value }
@@ -247,14 +254,7 @@ fn Planner.revalue<State: Key + Copy + Owned, Action: Key + Copy + Owned>(
   proved require @has_queued_work(except: none) and @has_state_values(except: state)
   proved require Int(state) < @states.size and not @states[Int(state)].choices.is_empty()
   claim @fits(model)
-
-  // Each pair that has led to the state gets its share of the change, once. No other gets any.
-  claim every pair: PairId {
-    change = @value(state) - (old self).value(state)
-    if Int(pair) < @pairs.size {
-      identical(@pending_change(pair), (old self).pending_after(model, pair, state, change))
-    }
-  }
+  claim @passes_back(old self, model, state, except: none)
 
   best = @best_choice(state)
   change = @estimate(best) - @value(state)
@@ -270,7 +270,7 @@ fn Planner.revalue<State: Key + Copy + Owned, Action: Key + Copy + Owned>(
         identical(
           @pending_change(other),
           if predecessors[..done].has(other) {
-            (old self).pending_after(model, other, state, change)
+            (old self).pending_after(model, other, (old self).pending_change(other), state, change)
           } else {
             (old self).pending_change(other)
           },

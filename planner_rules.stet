@@ -105,17 +105,54 @@ internal spec fn Planner.keeps_choices(self, before: Planner, except: StateId?) 
   }
 }
 
+// No other state's value has changed. Each pair that has led to this one gets its share of the
+// change, once, and no other gets any.
+spec fn Planner.passes_back<State: Key + Copy + Owned, Action: Key + Copy + Owned>(
+  self,
+  before: Planner,
+  model: Model<State, Action>,
+  state: StateId,
+  except: PairId?,
+) -> Bool {
+  (every at, was in before.states {
+    at == Int(state) or (at < @states.size and identical(@states[at].value, was.value))
+  })
+    and every pair: PairId {
+      if pair != except and Int(pair) < before.pairs.size {
+        @adds_share(before, model, state, pair, before.pairs[Int(pair)].pending_change)
+      }
+    }
+}
+
+// The pair's pending change is the one that's given, plus its share of the state's change.
+spec fn Planner.adds_share<State: Key + Copy + Owned, Action: Key + Copy + Owned>(
+  self,
+  before: Planner,
+  model: Model<State, Action>,
+  state: StateId,
+  pair: PairId,
+  pending: F64,
+) -> Bool {
+  if Int(pair) >= @pairs.size or Int(state) >= min(@states.size, before.states.size) {
+    return false
+  }
+
+  change = @states[Int(state)].value - before.states[Int(state)].value
+  identical(
+    @pairs[Int(pair)].pending_change,
+    before.pending_after(model, pair, pending, state, change),
+  )
+}
+
 // What a pair's pending change should be once a state's value has changed by this much.
 spec fn Planner.pending_after<State: Key + Copy + Owned, Action: Key + Copy + Owned>(
   self,
   model: Model<State, Action>,
   pair: PairId,
+  pending: F64,
   state: StateId,
   change: F64,
 ) -> F64 {
-  require Int(pair) < @pairs.size
-
-  pending = @pairs[Int(pair)].pending_change
   if change == 0.0 or not model.has_led_to(pair, state) { return pending }
   tally = model.tally(pair)
   pending + @options.discount * (F64(tally.arrivals[state]) / F64(tally.tries)) * change
