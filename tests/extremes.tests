@@ -33,6 +33,23 @@ test "an ending is worth exactly its reward, however much the unexplored is wort
   expect learner.estimate(0, 0) == reward
 }
 
+// The plain version's actions only get a few tries each.
+test "an estimate keeps up with its reports, however many there have been" {
+  tolerance = each(0.0, 1e-6, 0.01)
+  var learner = Learner<Int, Int>.new(Options { discount: 0.5, tolerance })
+  learner.observe(1, 0, 8.0, :ended)
+
+  // The rewards drift upward, so the mean never settles.
+  var rng = random.new(1), total = 0
+  for tries in 1..=100_000 {
+    (reward, ends) = (rng.between(-9, 9) + tries / 10_000, rng.chance(0.5))
+    learner.observe(0, 0, F64(reward), if ends { :ended } else { :continued(1) })
+    total += reward + if ends { 0 } else { 4 }
+    mean = F64(total) / F64(tries)
+    expect learner.estimate(0, 0) is some(value) and value.is_near(mean, tolerance + 1e-12)
+  }
+}
+
 test "a huge budget stops when the work does, even after a long chain" {
   var learner = Learner<Int, Int>.new(Options { discount: 0.9999, budget: 1 << 56 })
   for state in 0..10_000 {
