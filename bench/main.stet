@@ -48,6 +48,20 @@ fn dense() -> Int {
   learner.steps()
 }
 
+// 30,000 states that all lead to one, whose best action is only sometimes allowed. Each change in
+// its list reaches all of them, outside the budget.
+fn funnel() -> Int {
+  var learner = Learner<Int, Bool>.new(), rng = random.new(1)
+  for state in 1..=30_000 {
+    learner.observe(state, false, 0.0, :continued(0))
+    allowed: List<Bool> = if rng.chance(0.5) { [false] } else { [false, true] }
+    action = learner.recommend(0, allowed) else panic("some action is allowed")
+    learner.observe(0, action, if action { 1.0 } else { 0.0 }, :ended)
+  }
+
+  learner.steps()
+}
+
 fn print_time(name: Str, world: fn() -> Int fails sweeping.InvalidReward) {
   start = Clock.monotonic()
   steps = world()
@@ -59,4 +73,5 @@ fn main() {
   print_time("grid", slippery_grid)
   print_time("dense", dense)
   print_time("hub", hub)
+  print_time("funnel", funnel)
 }
