@@ -146,7 +146,6 @@ internal fn Planner.sweep<State: Key + Copy + Owned, Action: Key + Copy + Owned>
   claim @is_from_updates(old self) and @gives_endings_no_future(old self, model)
 
   for updates in 0..budget {
-    invariant @is_from_updates(old self) and @gives_endings_no_future(old self, model)
     invariant @fits(model)
     invariant if updates == 0 { identical(self, old self) }
     invariant if updates == 1 {
