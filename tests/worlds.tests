@@ -62,3 +62,27 @@ test "the default options learn when to service a machine" {
   expect learner.best_known(0, Care.all) == :run and learner.best_known(1, Care.all) == :run
   expect learner.best_known(2, Care.all) == :service
 }
+
+type Errand = walk | stay | buy | leave
+
+// Staying home pays 1, and walking to the shop pays nothing. There, buying pays 10 and leaving pays
+// nothing. Returns what the episode paid.
+fn go_shopping(edit learner: Learner<Text, Errand>, on_offer: [Errand]) -> F64 {
+  if learner.recommend("home", [:walk, :stay]) == :stay {
+    learner.observe("home", :stay, 1.0, :ended)
+    return 1.0
+  }
+
+  learner.observe("home", :walk, 0.0, :continued("shop"))
+  errand = learner.recommend("shop", on_offer) else return 0.0
+  reward = if errand is :buy { 10.0 } else { 0.0 }
+  learner.observe("shop", errand, reward, :ended)
+  reward
+}
+
+test "it goes back to staying home once the shop has sold out" {
+  var learner = Learner<Text, Errand>.new(), earned = 0.0
+  for _ in 0..100 { _ = go_shopping(edit learner, [:buy]) }
+  for _ in 0..10_000 { earned += go_shopping(edit learner, []) }
+  expect earned >= 9900.0
+}
