@@ -42,9 +42,18 @@ fn PlainLearner.future(self, estimates: Estimates, outcome: Outcome<Room>) -> F6
     :continued(room) | :cut_short(room) => {
       doors = @allowed.get(room) else return @options.initial_value
       values = doors.map(door => estimates.get((room, door)) else @options.initial_value)
-      values.max() else panic("an empty list isn't kept")
+      values.max() else 0.0
     }
   }
+}
+
+fn PlainLearner.list(edit self, room: Room, doors: [Door]) {
+  arrival = @reports.last_where(report => {
+    report.outcome == :continued(room) or report.outcome == :cut_short(room)
+  })
+
+  if doors.is_empty() and arrival?.outcome == :cut_short(room) { return }
+  @allowed[room] = doors
 }
 
 // Returns what an update would make of each estimate.
@@ -153,7 +162,7 @@ fn expect_agreement(options: Options, steps: [Step]) {
         expect learner.best_known(room, doors).map(door => before[(room, door)])
           == doors.filter_map(door => before.get((room, door))).max()
         expect estimates_of(learner) == before
-        if not doors.is_empty() { plain.allowed[room] = doors }
+        plain.list(room, doors)
       }
       :plan_once => expect learner.plan(1) == expect_best_update(edit twin, plain)
     }
