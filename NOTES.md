@@ -9,7 +9,7 @@
 
 ## Rules that must always hold
 1. I'm only ever recommended an action that I listed as allowed, and I always get one if I listed any.
-2. A true ending has no future value. An episode that was only cut short keeps the value of the state where it stopped.
+2. A true ending has no future value. An episode that was only cut short keeps the value of the state where it stopped, even if I then list nothing.
 3. The counts are exactly what I reported. Replaying never changes them.
 4. Planning never makes more updates than its budget.
 5. The budget goes first where it changes an estimate most, and work that doesn't fit is kept for later.
@@ -22,4 +22,3 @@
 - In `recommend`, a tie goes to the action that has waited longest, and untried actions go in the order listed. In `best_known`, a tie goes to the first one listed.
 - A recommendation isn't a try. Only `observe` resets a bonus or makes the others grow.
 - An action that's reported counts as possible in its state, even if the latest list left it out, until a later list leaves it out.
-- An empty list of allowed actions changes nothing. A dead end has to be reported as `:ended`.

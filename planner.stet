@@ -4,6 +4,7 @@
 part planner_rules
 
 import ./model { Model, PairId, StateId, Tally }
+import ./offers { Offers }
 import ./options { Options }
 import ./pair_queue { PairQueue }
 
@@ -15,10 +16,9 @@ type PairEstimate {
 }
 
 type StateEstimate {
-  // The highest estimate among the choices.
+  // The highest estimate among what's on offer, or 0 if nothing is.
   value: F64,
-  // The pairs that can be taken in this state, as far as we know.
-  choices: List<PairId> = [],
+  offers: Offers = Offers.new(),
 }
 
 pub type Planner {
@@ -32,7 +32,7 @@ pub type Planner {
   claim @queue.is_valid()
   // Estimates only change in the updates that the budget counts.
   claim every method except [sweep, update] { @keeps_estimates(old self, except: none) }
-  claim every method except [notice, set_choices] { @keeps_choices(old self, except: none) }
+  claim every method except [notice, remember] { @keeps_offers(old self, except: none) }
   // Work only leaves the queue in a sweep.
   claim every method except [sweep] { @queue.has_all_of(old @queue) }
 
@@ -76,17 +76,16 @@ internal fn Planner.notice<State: Key + Copy + Owned, Action: Key + Copy + Owned
   reward: F64,
   next: StateId?,
 ) {
-  proved require @has_ids_of(model) and @has_choices(model, except: pair)
+  proved require @has_ids_of(model)
   proved require @has_queued_work(except: none) and @has_state_values(except: none)
   proved require model.is_tried(pair)
   proved require if next is some(reached) { Int(reached) < model.state_count() }
   claim @fits(model)
 
-  // The pair becomes one of its state's choices, unless it's one already.
+  // The pair joins its state's latest list.
   spec origin = model.state_of(pair)
-  spec choices = (old @states)[Int(origin)].choices
-  claim @states[Int(origin)].choices == if choices.has(pair) { choices } else { choices + [pair] }
-  claim @keeps_choices(old self, except: origin)
+  claim @offers(origin).has_joined((old self).offers(origin), pair)
+  claim @keeps_offers(old self, except: origin)
   claim @passes_back(old self, model, origin, except: pair)
 
   // The pending change is the mean surprise of all the pair's tries, so this is a running mean.
@@ -96,25 +95,24 @@ internal fn Planner.notice<State: Key + Copy + Owned, Action: Key + Copy + Owned
   @set_pending_change(pair, pending + (surprise - pending) / F64(model.tally(pair).tries))
 
   state = model.state_of(pair)
-  @states[state.position(@states.size)].choices.push_unique(pair)
+  @states[state.position(@states.size)].offers.join(pair)
   @revalue(model, state)
 }
 
-// Replaces a state's choices, so that its value no longer counts on an action that was withdrawn.
-internal fn Planner.set_choices<State: Key + Copy + Owned, Action: Key + Copy + Owned>(
+// Takes note of a list of the pairs that are allowed in a state, which may be empty.
+internal fn Planner.remember<State: Key + Copy + Owned, Action: Key + Copy + Owned>(
   edit self,
   model: Model<State, Action>,
   state: StateId,
   take choices: List<PairId>,
 ) {
-  proved require not choices.is_empty()
   proved require @fits(model) and Int(state) < model.state_count()
   proved require every pair in choices { model.is_in(pair, state) }
   claim @fits(model)
-  claim @states[Int(state)].choices == choices and @keeps_choices(old self, except: state)
+  claim @offers(state).has_remembered(choices) and @keeps_offers(old self, except: state)
   claim @passes_back(old self, model, state, except: none)
 
-  @states[state.position(@states.size)].choices = choices
+  @states[state.position(@states.size)].offers.remember(choices)
   @revalue(model, state)
 }
 
@@ -174,7 +172,7 @@ fn Planner.update<State: Key + Copy + Owned, Action: Key + Copy + Owned>(
   model: Model<State, Action>,
   pair: PairId,
 ) {
-  proved require @has_ids_of(model) and @has_choices(model, except: none)
+  proved require @has_ids_of(model)
   proved require @has_queued_work(except: pair) and @has_state_values(except: none)
   proved require model.is_tried(pair) and not @queue.has(pair)
 
@@ -243,23 +241,23 @@ fn Planner.total_future(self, tally: Tally) -> (F64, F64) {
   (total, size)
 }
 
-// Sets a state's value from its choices, and passes any change back to the pairs that lead to it.
+// Sets a state's value from its offers, and passes any change back to the pairs that lead to it.
 fn Planner.revalue<State: Key + Copy + Owned, Action: Key + Copy + Owned>(
   edit self,
   model: Model<State, Action>,
   state: StateId,
 ) {
-  proved require @has_ids_of(model) and @has_choices(model, except: none)
+  proved require @has_ids_of(model)
   proved require @has_queued_work(except: none) and @has_state_values(except: state)
-  proved require Int(state) < @states.size and not @states[Int(state)].choices.is_empty()
+  proved require Int(state) < @states.size and not @offers(state).is_unexplored()
   claim @fits(model)
   claim @passes_back(old self, model, state, except: none)
 
-  best = @best_choice(state)
-  change = @estimate(best) - @value(state)
+  value = @best_of(@states[state.position(@states.size)].offers.latest)
+  change = value - @value(state)
   if change == 0.0 { return }
 
-  @states[state.position(@states.size)].value = @estimate(best)
+  @states[state.position(@states.size)].value = value
   predecessors = model.predecessors(state)
   for done, pair in predecessors {
     invariant @has_ids_of(model) and @has_queued_work(except: none)
@@ -284,11 +282,13 @@ fn Planner.revalue<State: Key + Copy + Owned, Action: Key + Copy + Owned>(
   }
 }
 
-fn Planner.best_choice(self, state: StateId) -> PairId {
-  proved require Int(state) < @states.size and not @states[Int(state)].choices.is_empty()
-  proved require every pair in @states[Int(state)].choices { Int(pair) < @pairs.size }
+// Returns what a list is worth, which is the highest estimate in it, or 0 if it's empty.
+fn Planner.best_of(self, list: [PairId]) -> F64 {
+  proved require every pair in list { Int(pair) < @pairs.size }
+  claim @is_worth(list, result)
 
-  @states[Int(state)].choices.max_by(pair => @estimate(pair)) else never
+  best = list.max_by(pair => @estimate(pair)) else return 0.0
+  @estimate(best)
 }
 
 fn Planner.set_pending_change(edit self, pair: PairId, change: F64) {

@@ -11,7 +11,7 @@ test "learning from a log keeps each choice and each predecessor once" {
     }
   }
 
-  expect planner.states[Int(hall)].choices == pairs
+  expect planner.states[Int(hall)].offers.latest == pairs
   expect model.predecessors(hall) == pairs
   expect planner.backlog() == 3
 }

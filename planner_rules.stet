@@ -7,13 +7,10 @@ internal spec fn Planner.fits<State: Key + Copy + Owned, Action: Key + Copy + Ow
   self,
   model: Model<State, Action>,
 ) -> Bool {
-  @has_ids_of(model)
-    and @has_choices(model, except: none)
-    and @has_queued_work(except: none)
-    and @has_state_values(except: none)
+  @has_ids_of(model) and @has_queued_work(except: none) and @has_state_values(except: none)
 }
 
-// It has an estimate for each id. Each choice belongs to its state, and only tried pairs are
+// It has an estimate for each id. Each pair on offer belongs to its state, and only tried pairs are
 // queued or have been changed.
 internal spec fn Planner.has_ids_of<State: Key + Copy + Owned, Action: Key + Copy + Owned>(
   self,
@@ -23,7 +20,7 @@ internal spec fn Planner.has_ids_of<State: Key + Copy + Owned, Action: Key + Cop
     and @states.size == model.state_count()
     and (every state: StateId {
       if Int(state) < @states.size {
-        every pair in @states[Int(state)].choices { model.is_in(pair, state) }
+        every pair in @states[Int(state)].offers.latest { model.is_in(pair, state) }
       }
     })
     and (every pair: PairId {
@@ -34,19 +31,6 @@ internal spec fn Planner.has_ids_of<State: Key + Copy + Owned, Action: Key + Cop
         identical(@pairs[Int(pair)], PairEstimate { value: @options.initial_value })
       }
     }
-}
-
-// Each state where an action was tried has some choice.
-internal spec fn Planner.has_choices<State: Key + Copy + Owned, Action: Key + Copy + Owned>(
-  self,
-  model: Model<State, Action>,
-  except: PairId?,
-) -> Bool {
-  every pair: PairId {
-    if pair != except and model.is_tried(pair) {
-      @states.get(Int(model.state_of(pair))) is some(state) and not state.choices.is_empty()
-    }
-  }
 }
 
 // Each pair whose pending change is past the tolerance is queued, and no priority is out of date.
@@ -63,23 +47,29 @@ internal spec fn Planner.has_queued_work(self, except: PairId?) -> Bool {
   }
 }
 
-// Each state is worth its best choice, or the initial value if it has no choices yet.
+// Each state is worth what its latest list is, or the initial value if it's unexplored.
 internal spec fn Planner.has_state_values(self, except: StateId?) -> Bool {
   every id: StateId {
     if id != except and Int(id) < @states.size {
       state = @states[Int(id)]
-      if state.choices.is_empty() {
+      if state.offers.is_unexplored() {
         identical(state.value, @options.initial_value)
       } else {
-        (any pair in state.choices {
-          Int(pair) < @pairs.size and is_same(@pairs[Int(pair)].value, state.value)
-        })
-          and every pair in state.choices {
-            Int(pair) < @pairs.size and not (@pairs[Int(pair)].value > state.value)
-          }
+        @is_worth(state.offers.latest, state.value)
       }
     }
   }
+}
+
+// A list is worth the highest estimate in it, or 0 if it's empty.
+spec fn Planner.is_worth(self, list: [PairId], worth: F64) -> Bool {
+  if list.is_empty() { return worth == 0.0 }
+  (any pair in list {
+    Int(pair) < @pairs.size and is_same(@pairs[Int(pair)].value, worth)
+  })
+    and every pair in list {
+      Int(pair) < @pairs.size and not (@pairs[Int(pair)].value > worth)
+    }
 }
 
 // This is ==, except that it's also true of two NaNs.
@@ -93,14 +83,14 @@ internal spec fn Planner.keeps_estimates(self, before: Planner, except: PairId?)
   }
 }
 
-internal spec fn Planner.choices(self, state: StateId) -> [PairId] {
-  if Int(state) < @states.size { @states[Int(state)].choices } else { [] }
+internal spec fn Planner.offers(self, state: StateId) -> Offers {
+  if Int(state) < @states.size { @states[Int(state)].offers } else { Offers.new() }
 }
 
-internal spec fn Planner.keeps_choices(self, before: Planner, except: StateId?) -> Bool {
+internal spec fn Planner.keeps_offers(self, before: Planner, except: StateId?) -> Bool {
   @states.size >= before.states.size and every state: StateId {
     if state != except and Int(state) < before.states.size {
-      @states[Int(state)].choices == before.states[Int(state)].choices
+      identical(@states[Int(state)].offers, before.states[Int(state)].offers)
     }
   }
 }

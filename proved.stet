@@ -30,7 +30,8 @@ pub fn every_call_returns(
   learner.plan(options.budget)
 }
 
-// Being cut short teaches a learner exactly what going on would have.
+// Being cut short teaches a learner exactly what going on would have, and an empty list after it
+// takes nothing away.
 pub fn cut_short_keeps_the_future(
   learner: Learner<Int, Int>,
   state: Int,
@@ -38,10 +39,11 @@ pub fn cut_short_keeps_the_future(
   reward: Reward,
   next: Int,
 ) -> (Learner<Int, Int>, Learner<Int, Int>) {
-  claim succeeds and identical(result.0, result.1)
+  claim succeeds and result.0.has_learned_the_same(result.1)
 
   var stopped = learner, running = learner
   stopped.observe(state, action, reward, :cut_short(next))
+  _ = stopped.recommend(next, [])
   running.observe(state, action, reward, :continued(next))
   (stopped, running)
 }

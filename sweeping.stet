@@ -23,7 +23,7 @@ pub type Outcome<State> =
   // The episode goes on from this state.
   | continued(State)
   // The episode was stopped in this state, as by a time limit, and could have gone on. The state's
-  // future value still counts.
+  // future value still counts, even if you then list no actions there.
   | cut_short(State)
   // The episode truly ended, so nothing comes after the reward.
   | ended
@@ -41,6 +41,8 @@ InvalidReward is Shown {
 pub type Learner<State: Key + Copy + Owned, Action: Key + Copy + Owned> {
   model: Model<State, Action>,
   planner: Planner,
+  // The states where the latest report that led there was cut short.
+  cut_short: Set<StateId>,
 }
   claim @planner.fits(@model)
   claim every pub method { @planner.is_from_updates(old @planner) }
@@ -57,13 +59,14 @@ pub fn Learner.new(options: Options = Options {}) -> Learner<State, Action> {
 
   claim every s: State, a: Action, n: State { result.arrivals(s, a, n) == 0 }
 
-  Learner { model: Model.new(), planner: Planner.new(options) }
+  Learner { model: Model.new(), planner: Planner.new(options), cut_short: Set() }
 }
 
 // Returns the allowed action to take next while learning, or none if the list is empty. An action
 // that was never tried in this state comes first, and otherwise the highest estimate plus bonus.
 //
-// This makes no updates. Planning takes the list as what's possible in this state from now on.
+// This makes no updates. Planning takes the list as what's possible in this state from now on. An
+// empty list is worth 0, but is ignored if the latest report that led here was cut short.
 pub fn Learner.recommend(edit self, state: State, allowed: [Action]) -> Action? {
   claim (result is none) == allowed.is_empty()
   claim if result is some(action) { allowed.has(action) }
@@ -82,11 +85,20 @@ pub fn Learner.recommend(edit self, state: State, allowed: [Action]) -> Action? 
   // The bonus never leaks into an estimate.
   claim every s: State, a: Action { identical(@estimate(s, a), (old self).estimate(s, a)) }
 
-  // Planning goes by this list, unless it's empty.
-  claim if allowed.is_empty() { identical(self, old self) } else { @plans_by(state, allowed) }
+  // Planning goes by this list, unless it may only mean that time ran out.
+  claim if allowed.is_empty() and (old self).was_cut_short_in(state) {
+    identical(self, old self)
+  } else {
+    @plans_by(state, allowed)
+  }
 
-  if allowed.is_empty() { return none }
+  if allowed.is_empty() and @was_cut_short_in(state) { return none }
   (origin, choices) = @find_or_add_choices(state, allowed)
+  if choices.is_empty() {
+    @planner.remember(@model, origin, choices)
+    return none
+  }
+
   chosen = @find_highest_ranked(choices)
   prove every at, pair in choices {
     identical(@rank(pair).0, (old self).score(state, allowed[at]))
@@ -98,8 +110,13 @@ pub fn Learner.recommend(edit self, state: State, allowed: [Action]) -> Action? 
     @model.is_tried(pair) == ((old self).tries(state, allowed[at]) > 0)
   }
 
-  @planner.set_choices(@model, origin, choices)
+  @planner.remember(@model, origin, choices)
   allowed[chosen]
+}
+
+// Returns whether the latest report that led to this state was cut short.
+fn Learner.was_cut_short_in(self, state: State) -> Bool {
+  @model.find_state(state) is some(id) and @cut_short.has(id)
 }
 
 // Gives ids to a state and its allowed actions, which changes nothing that a caller can read.
@@ -259,6 +276,10 @@ pub fn Learner.observe(
 
   @model.record(pair, reward, next)
   @planner.notice(@model, pair, reward, next)
+  if next is some(reached) {
+    if outcome is :cut_short(_) { @cut_short.add(reached) } else { @cut_short.swap_remove(reached) }
+  }
+
   @plan(@planner.options.budget)
 }
 
@@ -357,7 +378,12 @@ spec fn Learner.outranks(self, state: State, a: Action, b: Action) -> Bool {
 // The state's value comes from just these actions.
 spec fn Learner.plans_by(self, state: State, allowed: [Action]) -> Bool {
   origin = @model.find_state(state) else return false
-  choices = @planner.choices(origin)
+  choices = @planner.offers(origin).latest
   choices.size == allowed.size
     and every at, pair in choices { @model.find_pair(state, allowed[at]) == pair }
+}
+
+// They can only differ in where an empty list would be ignored.
+internal spec fn Learner.has_learned_the_same(self, other: Learner<State, Action>) -> Bool {
+  identical(@model, other.model) and identical(@planner, other.planner)
 }
