@@ -86,3 +86,13 @@ test "it goes back to staying home once the shop has sold out" {
   for _ in 0..10_000 { earned += go_shopping(edit learner, []) }
   expect earned >= 9900.0
 }
+
+test "one poor visit doesn't put it off the shop" {
+  var learner = Learner<Text, Errand>.new(), earned = 0.0
+  for episode in 1..=10_000 {
+    on_offer: List<Errand> = if episode % 10 == 0 { [:leave] } else { [:buy, :leave] }
+    earned += go_shopping(edit learner, on_offer)
+  }
+
+  expect earned >= 89_000.0
+}
