@@ -29,7 +29,8 @@ const rounding = 1e-9
 type PlainLearner {
   options: Options,
   reports: List<Report> = [],
-  allowed: Map<Room, List<Door>> = Map(),
+  // Every list that has counted, oldest first.
+  lists: Map<Room, List<List<Door>>> = Map(),
 }
 
 fn PlainLearner.tries(self, room: Room, door: Door) -> List<Report> {
@@ -39,12 +40,27 @@ fn PlainLearner.tries(self, room: Room, door: Door) -> List<Report> {
 fn PlainLearner.future(self, estimates: Estimates, outcome: Outcome<Room>) -> F64 {
   match outcome {
     :ended => 0.0
-    :continued(room) | :cut_short(room) => {
-      doors = @allowed.get(room) else return @options.initial_value
-      values = doors.map(door => estimates.get((room, door)) else @options.initial_value)
-      values.max() else 0.0
-    }
+    :continued(room) | :cut_short(room) => @worth(estimates, room)
   }
+}
+
+fn PlainLearner.worth(self, estimates: Estimates, room: Room) -> F64 {
+  if @lists.get(room) is some(lists) {
+    worths = lists.last_items(20).map(doors => @best(estimates, room, doors) else 0.0)
+    return worths.sum() / F64(worths.size)
+  }
+
+  reported = Door.all.filter(door => @reports.any(one => one.room == room and one.door == door))
+  @best(estimates, room, reported) else @options.initial_value
+}
+
+fn PlainLearner.best(self, estimates: Estimates, room: Room, doors: [Door]) -> F64? {
+  doors.map(door => estimates.get((room, door)) else @options.initial_value).max()
+}
+
+fn PlainLearner.report(edit self, report: Report) {
+  @reports.push(report)
+  if edit @lists.get(report.room) is some(lists) { lists[lists.size - 1].push(report.door) }
 }
 
 fn PlainLearner.list(edit self, room: Room, doors: [Door]) {
@@ -53,7 +69,7 @@ fn PlainLearner.list(edit self, room: Room, doors: [Door]) {
   })
 
   if doors.is_empty() and arrival?.outcome == :cut_short(room) { return }
-  @allowed[room] = doors
+  @lists.get_or_insert(room, []).push(doors)
 }
 
 // Returns what an update would make of each estimate.
@@ -143,8 +159,7 @@ fn expect_agreement(options: Options, steps: [Step]) {
     before = estimates_of(learner)
     match step {
       :observe(report) => {
-        plain.reports.push(report)
-        plain.allowed.get_or_insert(report.room, []).push_unique(report.door)
+        plain.report(report)
         expect twin.observe(report.room, report.door, F64(report.reward), report.outcome) == 0
         expect before.all(((room, door), value) => twin.estimate(room, door) == value)
 
@@ -182,6 +197,17 @@ test "it agrees with the plain version" (steps: List<Step>) {
 test "it agrees with the plain version over long runs" {
   var rng = random.new(each(0..10))
   expect_agreement(each(option_sets), List.filled_by(400, _ => random_step(edit rng)))
+}
+
+// The other runs seldom give a room more than 20 lists, or the same one several times in a row.
+test "it agrees with the plain version as lists repeat and fade" {
+  var rng = random.new(each(0..10)), steps = List<Step>()
+  for _ in 0..250 {
+    step = random_step(edit rng)
+    steps.grow_by(if step is :recommend(_, _) { rng.between(1, 22) } else { 1 }, step)
+  }
+
+  expect_agreement(each(option_sets), steps)
 }
 
 fn random_step(edit rng: random.Rng) -> Step {
