@@ -2,33 +2,74 @@
 
 import ./model { PairId }
 
+// How many of its latest lists a state remembers.
+const max_lists = 20
+
+// The lists, oldest first, are the earlier ones and then the repeats of the latest. So a state
+// whose lists never vary stores just one, and planning only looks at that.
 pub type Offers {
-  // The latest list, with any pair that's been reported since. Until there's a list, it's just the
-  // pairs that have been reported.
+  pub readonly earlier: List<List<PairId>> = [],
+  // Until there's a list, this holds the pairs that have been reported, and `repeats` is 0.
   pub readonly latest: List<PairId> = [],
-  pub readonly has_list: Bool = false,
+  pub readonly repeats: Size = 0,
 }
+  claim @earlier.size + @repeats <= max_lists
+  claim @repeats > 0 or @earlier.is_empty()
 
 internal fn Offers.new() -> Offers { Offers {} }
 
-// Returns whether the state has had neither a list nor a report.
-internal fn Offers.is_unexplored(self) -> Bool { not @has_list and @latest.is_empty() }
+internal fn Offers.list_count(self) -> Int { @earlier.size + @repeats }
 
+// Adds a list, and forgets the oldest if there's no room for it.
 internal fn Offers.remember(edit self, take list: List<PairId>) {
-  @latest = list
-  @has_list = true
+  claim @has_remembered(old self, list)
+
+  if @list_count() == max_lists {
+    if @earlier.is_empty() { @repeats -= 1 } else { _ = @earlier.remove(0) }
+  }
+
+  if list != @latest {
+    @earlier.grow_by(@repeats, @latest)
+    @latest = list
+    @repeats = 0
+  }
+
+  @repeats += 1
 }
 
-// Adds a reported pair to the latest list, unless it's there already.
-internal fn Offers.join(edit self, pair: PairId) { @latest.push_unique(pair) }
+// Adds a reported pair to the latest list, and to no earlier one, unless it's there already.
+internal fn Offers.join(edit self, pair: PairId) {
+  claim @has_joined(old self, pair)
 
-// The planner's claims are written in terms of these definitions.
+  if @latest.has(pair) { return }
+  if @repeats > 1 {
+    @earlier.grow_by(@repeats - 1, @latest)
+    @repeats = 1
+  }
 
-internal spec fn Offers.has_remembered(self, list: [PairId]) -> Bool {
-  @has_list and @latest == list
+  @latest.push(pair)
+}
+
+// The claims are written in terms of these definitions.
+
+// One of the remembered lists, counting from the oldest.
+internal spec fn Offers.list_at(self, at: Int) -> [PairId] {
+  if 0 <= at < @earlier.size { @earlier[at] } else { @latest }
+}
+
+// The state has had neither a list nor a report.
+internal spec fn Offers.is_unexplored(self) -> Bool { @repeats == 0 and @latest.is_empty() }
+
+// It has this list, and before that the latest 19 that it had.
+internal spec fn Offers.has_remembered(self, before: Offers, list: [PairId]) -> Bool {
+  kept = min(before.list_count(), 19)
+  @list_count() == kept + 1 and @latest == list and every at in 0..kept {
+    @list_at(at) == before.list_at(before.list_count() - kept + at)
+  }
 }
 
 internal spec fn Offers.has_joined(self, before: Offers, pair: PairId) -> Bool {
-  @has_list == before.has_list
-    and @latest == if before.latest.has(pair) { before.latest } else { before.latest + [pair] }
+  @list_count() == before.list_count()
+    and @latest == (if before.latest.has(pair) { before.latest } else { before.latest + [pair] })
+    and every at in 0..@list_count() - 1 { @list_at(at) == before.list_at(at) }
 }

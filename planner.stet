@@ -16,7 +16,7 @@ type PairEstimate {
 }
 
 type StateEstimate {
-  // The highest estimate among what's on offer, or 0 if nothing is.
+  // The mean of what the remembered lists are worth.
   value: F64,
   offers: Offers = Offers.new(),
 }
@@ -109,7 +109,8 @@ internal fn Planner.remember<State: Key + Copy + Owned, Action: Key + Copy + Own
   proved require @fits(model) and Int(state) < model.state_count()
   proved require every pair in choices { model.is_in(pair, state) }
   claim @fits(model)
-  claim @offers(state).has_remembered(choices) and @keeps_offers(old self, except: state)
+  claim @offers(state).has_remembered((old self).offers(state), choices)
+  claim @keeps_offers(old self, except: state)
   claim @passes_back(old self, model, state, except: none)
 
   @states[state.position(@states.size)].offers.remember(choices)
@@ -253,7 +254,7 @@ fn Planner.revalue<State: Key + Copy + Owned, Action: Key + Copy + Owned>(
   claim @fits(model)
   claim @passes_back(old self, model, state, except: none)
 
-  value = @best_of(@states[state.position(@states.size)].offers.latest)
+  value = @mean_of(@states[state.position(@states.size)].offers)
   change = value - @value(state)
   if change == 0.0 { return }
 
@@ -280,6 +281,23 @@ fn Planner.revalue<State: Key + Copy + Owned, Action: Key + Copy + Owned>(
     effect = @options.discount * model.tally(pair).chance_of(state) * change
     @set_pending_change(pair, @pending_change(pair) + effect)
   }
+}
+
+// Returns the mean of what a state's lists are worth. If they're all the same, that's exact.
+fn Planner.mean_of(self, offers: Offers) -> F64 {
+  proved require every at: Int, pair: PairId {
+    if offers.list_at(at).has(pair) { Int(pair) < @pairs.size }
+  }
+
+  latest = @best_of(offers.latest)
+  if offers.earlier.is_empty() { return latest }
+
+  var total = 0.0
+  for at in 0..offers.list_count() {
+    total += if at < offers.earlier.size { @best_of(offers.earlier[at]) } else { latest }
+  }
+
+  total / F64(offers.list_count())
 }
 
 // Returns what a list is worth, which is the highest estimate in it, or 0 if it's empty.

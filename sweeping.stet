@@ -8,6 +8,7 @@ pub module
 must only panic explicitly
 
 import ./model { Model, PairId, StateId }
+import ./offers { Offers }
 import ./options as settings { max_reward }
 import ./planner { Planner, is_same }
 
@@ -65,7 +66,7 @@ pub fn Learner.new(options: Options = Options {}) -> Learner<State, Action> {
 // Returns the allowed action to take next while learning, or none if the list is empty. An action
 // that was never tried in this state comes first, and otherwise the highest estimate plus bonus.
 //
-// This makes no updates. Planning takes the list as what's possible in this state from now on. An
+// This makes no updates. Planning takes the state to be worth the mean of its latest 20 lists. An
 // empty list is worth 0, but is ignored if the latest report that led here was cut short.
 pub fn Learner.recommend(edit self, state: State, allowed: [Action]) -> Action? {
   claim (result is none) == allowed.is_empty()
@@ -85,11 +86,11 @@ pub fn Learner.recommend(edit self, state: State, allowed: [Action]) -> Action? 
   // The bonus never leaks into an estimate.
   claim every s: State, a: Action { identical(@estimate(s, a), (old self).estimate(s, a)) }
 
-  // Planning goes by this list, unless it may only mean that time ran out.
+  // The state remembers this list, unless it may only mean that time ran out.
   claim if allowed.is_empty() and (old self).was_cut_short_in(state) {
     identical(self, old self)
   } else {
-    @plans_by(state, allowed)
+    @has_remembered(old self, state, allowed)
   }
 
   if allowed.is_empty() and @was_cut_short_in(state) { return none }
@@ -375,12 +376,22 @@ spec fn Learner.outranks(self, state: State, a: Action, b: Action) -> Bool {
     or (@score(state, a) == @score(state, b) and @waited(state, a) > @waited(state, b))
 }
 
-// The state's value comes from just these actions.
-spec fn Learner.plans_by(self, state: State, allowed: [Action]) -> Bool {
-  origin = @model.find_state(state) else return false
-  choices = @planner.offers(origin).latest
-  choices.size == allowed.size
-    and every at, pair in choices { @model.find_pair(state, allowed[at]) == pair }
+spec fn Learner.offers(self, state: State) -> Offers {
+  origin = @model.find_state(state) else return Offers.new()
+  @planner.offers(origin)
+}
+
+// The state has one more list, which has just these actions.
+spec fn Learner.has_remembered(
+  self,
+  before: Learner<State, Action>,
+  state: State,
+  allowed: [Action],
+) -> Bool {
+  list = @offers(state).latest
+  @offers(state).has_remembered(before.offers(state), list)
+    and list.size == allowed.size
+    and every at, pair in list { @model.find_pair(state, allowed[at]) == pair }
 }
 
 // They can only differ in where an empty list would be ignored.

@@ -25,12 +25,61 @@ fn expect_entering(edit learner: Learner<Place, Move>, expected: F64) {
   expect learner.estimate(:porch, :enter) is some(value) and value.is_near(expected, 1e-6)
 }
 
+test "a state is worth the mean of its lists, and only the latest is chosen from" {
+  var learner = seen_the_hall()
+  list(edit learner, [:red, :green], times: 3)
+  expect learner.recommend(:hall, [:red]) == :red
+  expect_entering(edit learner, 3.5)
+}
+
+test "a withdrawn action takes 20 lists to fade" {
+  var learner = seen_the_hall()
+  list(edit learner, [:red, :green], times: 20)
+  list(edit learner, [:red], times: 19)
+  expect_entering(edit learner, 0.7)
+  list(edit learner, [:red])
+  expect_entering(edit learner, 0.5)
+}
+
 test "an empty list is worth 0, and changes no count" {
   var learner = seen_the_hall()
+  list(edit learner, [:green])
   expect learner.recommend(:hall, []) is none
+  expect_entering(edit learner, 2.25)
+  list(edit learner, [], times: 19)
   expect_entering(edit learner, 0.0)
   expect learner.estimate(:hall, :green) == 9.0
   expect learner.steps() == 3 and learner.endings(:porch, :enter) == 0
+}
+
+test "an empty list is ignored after a time limit" {
+  var learner = seen_the_hall()
+  list(edit learner, [:green])
+  learner.observe(:porch, :enter, 0.0, :cut_short(:hall))
+  list(edit learner, [])
+  expect_entering(edit learner, 4.5)
+
+  learner.observe(:porch, :enter, 0.0, :continued(:hall))
+  list(edit learner, [])
+  expect_entering(edit learner, 2.25)
+}
+
+test "a reported action joins the latest list, and no earlier one" {
+  var learner = seen_the_hall()
+  list(edit learner, [:red], times: 2)
+  expect_entering(edit learner, 0.5)
+  learner.observe(:hall, :green, 9.0, :ended)
+  expect_entering(edit learner, 2.5)
+}
+
+test "the first list replaces the initial value, which an untried action still counts as" {
+  var learner = Learner<Place, Move>.new(Options { discount: 0.5, initial_value: 10.0 })
+  learner.observe(:porch, :enter, 0.0, :continued(:cellar))
+  expect_entering(edit learner, 5.0)
+  expect learner.recommend(:cellar, []) is none
+  expect_entering(edit learner, 0.0)
+  expect learner.recommend(:cellar, [:dig]) == :dig
+  expect_entering(edit learner, 2.5)
 }
 
 test "empty lists are ignored until a report goes on to the state that one was cut short in" {
@@ -52,4 +101,12 @@ test "an empty list counts in a state that no report has led to" {
   list(edit learner, [])
   learner.observe(:porch, :enter, 0.0, :continued(:hall))
   expect_entering(edit learner, 0.0)
+}
+
+test "a state whose lists never vary is worth exactly its best action" {
+  var learner = Learner<Place, Move>.new(Options { discount: 0.5, tolerance: 0.0 })
+  learner.observe(:hall, :green, 0.1, :ended)
+  list(edit learner, [:red, :green], times: each(1..=45))
+  learner.observe(:porch, :enter, 0.0, :continued(:hall))
+  expect learner.estimate(:porch, :enter) == 0.05
 }

@@ -67,7 +67,7 @@ test "a state is only worth what its allowed actions are" {
 
   _ = learner.recommend("hall", [:red, :green])
   learner.plan(10)
-  expect learner.estimate("porch", :red) == 1.0
+  expect learner.estimate("porch", :red) == 0.75
 }
 
 test "allowing nothing after a time limit doesn't make it an ending" {
