@@ -100,3 +100,49 @@ test "a small change to a large value still spreads back, at a discount of almos
   learner.observe(10, 0, 1e9 + 0.02, :ended)
   expect value_of(learner, 0).is_near(1e9 + 0.01, 1e-4)
 }
+
+const onward = 0
+const win = 1
+const lose = 2
+
+// Each state of a mirrored loop sometimes has a huge prize or penalty on offer instead. Those
+// cancel in the mean, which leaves the state a small value with large rounding errors.
+test "loops come to rest at the right estimates, whatever their lists" (seed: u32) {
+  var rng = random.new(seed)
+  for unit in [1e-320, 1.0, 1e12, 1e240] {
+    discount = [0.5, 0.9, 0.95, 0.99][rng.below(4)]
+    half = List.filled_by(rng.between(1, 6), _ => F64(rng.between(-9, 9)) * unit)
+    rewards = half + half.map(reward => -reward)
+    prize = [0.0, 1.0, 1e3, 1e6][rng.below(4)] * unit
+    lists = offers_that_cancel(edit rng)
+
+    var learner = Learner<Int, Int>.new(Options { discount, budget: rng.below(2), tolerance: 0.0 })
+    for state, reward in rewards {
+      learner.observe(state, win, prize, :ended)
+      learner.observe(state, lose, -prize, :ended)
+      learner.observe(state, onward, reward, :continued((state + 1) % rewards.size))
+      for list in lists { _ = learner.recommend(state, list) }
+    }
+
+    learner.plan(100_000)
+    expect learner.backlog() == 0
+    for state, reward in rewards {
+      next = (state + 1) % rewards.size
+      worths =
+        lists.map(list => list.filter_map(action => learner.estimate(next, action)).max() else 0.0)
+      target = reward + discount * worths.sum() / F64(lists.size)
+      size = reward.abs() + worths.sum(worth => worth.abs()) / F64(lists.size)
+      expect value_of(learner, state).is_near(target, 1e-14 * (size + F64.smallest_normal()))
+    }
+  }
+}
+
+// Returns at most 20 lists, in any order, with as many prizes as penalties.
+fn offers_that_cancel(edit rng: random.Rng) -> List<List<Int>> {
+  var lists = List<List<Int>>()
+  lists.grow_by(rng.between(1, 15), [onward])
+  lists.grow_by(rng.below(2), [])
+  for _ in 0..rng.below(3) { lists.append([[win], [lose]]) }
+  rng.shuffle(edit lists)
+  lists
+}
