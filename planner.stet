@@ -18,6 +18,8 @@ type PairEstimate {
 type StateEstimate {
   // The mean of what the remembered lists are worth.
   value: F64,
+  // At least twice the most that rounding can have moved that mean. It's 0 if the lists don't vary.
+  rounding: F64 = 0.0,
   offers: Offers = Offers.new(),
 }
 
@@ -207,13 +209,15 @@ fn Planner.replay(self, tally: Tally, estimate: F64) -> F64 {
   proved require every next, _ in tally.arrivals { Int(next) < @states.size }
   claim @may_update_to(tally, estimate, result) and is_mean_if_ended(result, tally)
 
-  (future, future_size) = @total_future(tally)
+  (future, future_size, future_rounding) = @total_future(tally)
   target = (tally.total_reward + @options.discount * future) / F64(tally.tries)
   if tally.endings == tally.tries { return target }
 
-  // This is more than twice the most that rounding can have moved the target.
+  // This is more than twice the most that rounding can have moved the target, whether here or in
+  // the values of the next states.
   size = (tally.total_reward.abs() + @options.discount * future_size) / F64(tally.tries)
   slack = (F64(tally.arrivals.size) + 4.0) * F64.epsilon() * (size + F64.smallest_normal())
+    + @options.discount * future_rounding / F64(tally.tries)
 
   // A change dies out because the discount takes a little off it at each update. If rounding could
   // put that back, the change might go round a loop forever, so it stops just short of the target.
@@ -224,22 +228,24 @@ fn Planner.replay(self, tally: Tally, estimate: F64) -> F64 {
   }
 }
 
-// Adds up the value of what came next, over a pair's tries, with its sign and then without.
-fn Planner.total_future(self, tally: Tally) -> (F64, F64) {
+// Adds up the value of what came next, over a pair's tries, with its sign and then without, and
+// last the rounding in those values.
+fn Planner.total_future(self, tally: Tally) -> (F64, F64, F64) {
   proved require every next, _ in tally.arrivals { Int(next) < @states.size }
 
   // True endings have no future value, whatever the states are worth.
   claim if tally.endings == tally.tries { result.0 == 0.0 }
   claim identical(result, @future_of(tally, tally.arrivals.size))
 
-  var total = 0.0, size = 0.0
+  var total = 0.0, size = 0.0, rounding = 0.0
   for next, count in tally.arrivals {
     term = F64(count) * @value(next)
     total += term
     size += term.abs()
+    rounding += F64(count) * @states[Int(next)].rounding
   }
 
-  (total, size)
+  (total, size, rounding)
 }
 
 // Sets a state's value from its offers, and passes any change back to the pairs that lead to it.
@@ -254,11 +260,12 @@ fn Planner.revalue<State: Key + Copy + Owned, Action: Key + Copy + Owned>(
   claim @fits(model)
   claim @passes_back(old self, model, state, except: none)
 
-  value = @mean_of(@states[state.position(@states.size)].offers)
+  (value, rounding) = @mean_of(@states[state.position(@states.size)].offers)
   change = value - @value(state)
+  @states[state.position(@states.size)].value = value
+  @states[state.position(@states.size)].rounding = rounding
   if change == 0.0 { return }
 
-  @states[state.position(@states.size)].value = value
   predecessors = model.predecessors(state)
   for done, pair in predecessors {
     invariant @has_ids_of(model) and @has_queued_work(except: none)
@@ -283,21 +290,23 @@ fn Planner.revalue<State: Key + Copy + Owned, Action: Key + Copy + Owned>(
   }
 }
 
-// Returns the mean of what a state's lists are worth. If they're all the same, that's exact.
-fn Planner.mean_of(self, offers: Offers) -> F64 {
+// Returns the mean of what a state's lists are worth, and a bound on its rounding.
+fn Planner.mean_of(self, offers: Offers) -> (F64, F64) {
   proved require every at: Int, pair: PairId {
     if offers.list_at(at).has(pair) { Int(pair) < @pairs.size }
   }
 
   latest = @best_of(offers.latest)
-  if offers.earlier.is_empty() { return latest }
+  if offers.earlier.is_empty() { return (latest, 0.0) }
 
-  var total = 0.0
+  var total = 0.0, size = 0.0
   for at in 0..offers.list_count() {
-    total += if at < offers.earlier.size { @best_of(offers.earlier[at]) } else { latest }
+    worth = if at < offers.earlier.size { @best_of(offers.earlier[at]) } else { latest }
+    total += worth
+    size += worth.abs()
   }
 
-  total / F64(offers.list_count())
+  (total / F64(offers.list_count()), F64.epsilon() * size)
 }
 
 // Returns what a list is worth, which is the highest estimate in it, or 0 if it's empty.

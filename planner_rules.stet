@@ -151,21 +151,23 @@ spec fn Planner.pending_after<State: Key + Copy + Owned, Action: Key + Copy + Ow
 // An update takes an estimate to its target, or to within a rounding error of it. Every try counts
 // toward the mean, but only those that arrived somewhere have a future.
 internal spec fn Planner.may_update_to(self, tally: Tally, before: F64, after: F64) -> Bool {
-  (future, future_size) = @future_of(tally, tally.arrivals.size)
+  (future, future_size, future_rounding) = @future_of(tally, tally.arrivals.size)
   target = (tally.total_reward + @options.discount * future) / F64(tally.tries)
   size = (tally.total_reward.abs() + @options.discount * future_size) / F64(tally.tries)
   rounding = (F64(tally.arrivals.size) + 4.0) * F64.epsilon() * (size + F64.smallest_normal())
+    + @options.discount * future_rounding / F64(tally.tries)
   identical(after, target) or identical(after, before.clamp(target - rounding, target + rounding))
 }
 
 // The total value of the arrivals at the first few of the states that a pair has led to, with its
-// sign and then without.
-spec fn Planner.future_of(self, tally: Tally, count: Int) -> (F64, F64) {
-  if not 0 < count <= tally.arrivals.size { return (0.0, 0.0) }
-  value = @states.get(Int(tally.arrivals.key_at(count - 1)))?.value else @options.initial_value
-  term = F64(tally.arrivals.value_at(count - 1)) * value
-  (total, size) = @future_of(tally, count - 1)
-  (total + term, size + term.abs())
+// sign and then without, and last the rounding in those values.
+spec fn Planner.future_of(self, tally: Tally, count: Int) -> (F64, F64, F64) {
+  if not 0 < count <= tally.arrivals.size { return (0.0, 0.0, 0.0) }
+  next = Int(tally.arrivals.key_at(count - 1))
+  arrivals = F64(tally.arrivals.value_at(count - 1))
+  term = arrivals * (@states.get(next)?.value else @options.initial_value)
+  (total, size, rounding) = @future_of(tally, count - 1)
+  (total + term, size + term.abs(), rounding + arrivals * (@states.get(next)?.rounding else 0.0))
 }
 
 // Each estimate is what it was, or the initial value if it's new, or just what an update made it.
