@@ -21,3 +21,4 @@
 ## Other rules
 - In `recommend`, a tie goes to the action that has waited longest, and untried actions go in the order listed. In `best_known`, a tie goes to the first one listed.
 - A recommendation isn't a try. Only `observe` resets a bonus or makes the others grow.
+- The order of a list doesn't matter to what its state is worth, so reordering one doesn't count as varying it.

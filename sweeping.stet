@@ -111,7 +111,8 @@ pub fn Learner.recommend(edit self, state: State, allowed: [Action]) -> Action? 
     @model.is_tried(pair) == ((old self).tries(state, allowed[at]) > 0)
   }
 
-  @planner.remember(@model, origin, choices)
+  // The same actions in another order are the same list.
+  @planner.remember(@model, origin, choices.sorted_by(pair => Int(pair)))
   allowed[chosen]
 }
 
@@ -390,8 +391,12 @@ spec fn Learner.has_remembered(
 ) -> Bool {
   list = @offers(state).latest
   @offers(state).has_remembered(before.offers(state), list)
-    and list.size == allowed.size
-    and every at, pair in list { @model.find_pair(state, allowed[at]) == pair }
+    and (every action in allowed {
+      @model.find_pair(state, action) is some(pair) and list.has(pair)
+    })
+    and every pair in list {
+      any action in allowed { @model.find_pair(state, action) == pair }
+    }
 }
 
 // They can only differ in where an empty list would be ignored.

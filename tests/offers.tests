@@ -103,10 +103,11 @@ test "an empty list counts in a state that no report has led to" {
   expect_entering(edit learner, 0.0)
 }
 
-test "a state whose lists never vary is worth exactly its best action" {
+test "a state whose lists never vary is worth exactly its best action, in any order" {
   var learner = Learner<Place, Move>.new(Options { discount: 0.5, tolerance: 0.0 })
   learner.observe(:hall, :green, 0.1, :ended)
-  list(edit learner, [:red, :green], times: each(1..=45))
+  list(edit learner, [:red, :green], times: each(1..=25))
+  list(edit learner, [:green, :red], times: each(0..=25))
   learner.observe(:porch, :enter, 0.0, :continued(:hall))
   expect learner.estimate(:porch, :enter) == 0.05
 }
