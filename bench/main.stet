@@ -62,6 +62,21 @@ fn funnel() -> Int {
   learner.steps()
 }
 
+// A hundred states with 200 actions each, any of which is left out of a list by this chance.
+fn wide(chance_missing: F64) -> Int {
+  actions = List.filled_by(200, action => action)
+  var learner = Learner<Int, Int>.new(), rng = random.new(1), state = 0
+  for _ in 0..100_000 {
+    allowed = actions.filter(_ => not rng.chance(chance_missing))
+    action = learner.recommend(state, allowed) else panic("some action is allowed")
+    next = (state + action) % 100
+    learner.observe(state, action, rng.normal(), :continued(next))
+    state = next
+  }
+
+  learner.steps()
+}
+
 fn print_time(name: Str, world: fn() -> Int fails sweeping.InvalidReward) {
   start = Clock.monotonic()
   steps = world()
@@ -74,4 +89,6 @@ fn main() {
   print_time("dense", dense)
   print_time("hub", hub)
   print_time("funnel", funnel)
+  print_time("wide", () => wide(0.0))
+  print_time("wide, with lists that vary", () => wide(0.1))
 }
