@@ -127,6 +127,11 @@ internal spec fn Model.extends(self, earlier: Model<State, Action>) -> Bool {
       earlier.find_pair(state, action)
         == if found is some(pair) and Int(pair) < earlier.pairs.size { found } else { none }
     })
+    and (every state: State {
+      found = @find_state(state)
+      earlier.find_state(state)
+        == if found is some(id) and Int(id) < earlier.states.size { found } else { none }
+    })
     and (every at in 0..earlier.states.size { @states.key_at(at) == earlier.states.key_at(at) })
     and every at in 0..@pairs.size {
       if at < earlier.pairs.size {
@@ -227,6 +232,7 @@ internal fn Model.record(edit self, pair: PairId, reward: F64, next: StateId?) {
   // No id changes, and nor does any other tally.
   claim @state_count() == (old self).state_count() and @pair_count() == (old self).pair_count()
   claim every s: State, a: Action { @find_pair(s, a) == (old self).find_pair(s, a) }
+  claim every s: State { @find_state(s) == (old self).find_state(s) }
   claim @is_tried(pair)
   claim every other: PairId {
     if Int(other) < @pair_count() {

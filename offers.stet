@@ -5,13 +5,15 @@ import ./model { PairId }
 // How many of its latest lists a state remembers.
 const max_lists = 20
 
+pub type Repeats = Int where 0 <= it <= max_lists
+
 // The lists, oldest first, are the earlier ones and then the repeats of the latest. So a state
 // whose lists never vary stores just one, and planning only looks at that.
 pub type Offers {
   pub readonly earlier: List<List<PairId>> = [],
   // Until there's a list, this holds the pairs that have been reported, and `repeats` is 0.
   pub readonly latest: List<PairId> = [],
-  pub readonly repeats: Size = 0,
+  pub readonly repeats: Repeats = 0,
 }
   claim @earlier.size + @repeats <= max_lists
   claim @repeats > 0 or @earlier.is_empty()
@@ -23,6 +25,14 @@ internal fn Offers.list_count(self) -> Int { @earlier.size + @repeats }
 // Adds a list, and forgets the oldest if there's no room for it.
 internal fn Offers.remember(edit self, take list: List<PairId>) {
   claim @has_remembered(old self, list)
+  claim every pair: PairId {
+    if @has(pair) { list.has(pair) or (old self).has(pair) }
+  }
+
+  // While the lists don't vary, just one is stored.
+  claim if old @earlier.is_empty() and (old @repeats == 0 or list == old @latest) {
+    @earlier.is_empty()
+  }
 
   if @list_count() == max_lists {
     if @earlier.is_empty() { @repeats -= 1 } else { _ = @earlier.remove(0) }
@@ -40,6 +50,8 @@ internal fn Offers.remember(edit self, take list: List<PairId>) {
 // Adds a reported pair to the latest list, and to no earlier one, unless it's there already.
 internal fn Offers.join(edit self, pair: PairId) {
   claim @has_joined(old self, pair)
+  claim every other: PairId { @has(other) == (other == pair or (old self).has(other)) }
+  claim if (old @latest).has(pair) { identical(self, old self) }
 
   if @latest.has(pair) { return }
   if @repeats > 1 {
@@ -55,6 +67,10 @@ internal fn Offers.join(edit self, pair: PairId) {
 // One of the remembered lists, counting from the oldest.
 internal spec fn Offers.list_at(self, at: Int) -> [PairId] {
   if 0 <= at < @earlier.size { @earlier[at] } else { @latest }
+}
+
+internal spec fn Offers.has(self, pair: PairId) -> Bool {
+  @latest.has(pair) or any list in @earlier { list.has(pair) }
 }
 
 // The state has had neither a list nor a report.

@@ -21,6 +21,8 @@ type StateEstimate {
   // At least twice the most that rounding can have moved that mean. It's 0 if the lists don't vary.
   rounding: F64 = 0.0,
   offers: Offers = Offers.new(),
+  // What each list is worth, from the oldest.
+  worths: ProofOnly<List<F64>> = proof_only([]),
 }
 
 pub type Planner {
@@ -78,7 +80,7 @@ internal fn Planner.notice<State: Key + Copy + Owned, Action: Key + Copy + Owned
   reward: F64,
   next: StateId?,
 ) {
-  proved require @has_ids_of(model)
+  proved require @has_ids_of(model) and @has_offers(model, except: pair)
   proved require @has_queued_work(except: none) and @has_state_values(except: none)
   proved require model.is_tried(pair)
   proved require if next is some(reached) { Int(reached) < model.state_count() }
@@ -175,7 +177,7 @@ fn Planner.update<State: Key + Copy + Owned, Action: Key + Copy + Owned>(
   model: Model<State, Action>,
   pair: PairId,
 ) {
-  proved require @has_ids_of(model)
+  proved require @has_ids_of(model) and @has_offers(model, except: none)
   proved require @has_queued_work(except: pair) and @has_state_values(except: none)
   proved require model.is_tried(pair) and not @queue.has(pair)
 
@@ -254,16 +256,18 @@ fn Planner.revalue<State: Key + Copy + Owned, Action: Key + Copy + Owned>(
   model: Model<State, Action>,
   state: StateId,
 ) {
-  proved require @has_ids_of(model)
+  proved require @has_ids_of(model) and @has_offers(model, except: none)
   proved require @has_queued_work(except: none) and @has_state_values(except: state)
   proved require Int(state) < @states.size and not @offers(state).is_unexplored()
   claim @fits(model)
   claim @passes_back(old self, model, state, except: none)
 
-  (value, rounding) = @mean_of(@states[state.position(@states.size)].offers)
+  (value, rounding, worths) = @mean_of(@states[state.position(@states.size)].offers)
   change = value - @value(state)
-  @states[state.position(@states.size)].value = value
-  @states[state.position(@states.size)].rounding = rounding
+  edit estimate = @states[state.position(@states.size)]
+  estimate.value = value
+  estimate.rounding = rounding
+  estimate.worths = worths
   if change == 0.0 { return }
 
   predecessors = model.predecessors(state)
@@ -290,23 +294,32 @@ fn Planner.revalue<State: Key + Copy + Owned, Action: Key + Copy + Owned>(
   }
 }
 
-// Returns the mean of what a state's lists are worth, and a bound on its rounding.
-fn Planner.mean_of(self, offers: Offers) -> (F64, F64) {
-  proved require every at: Int, pair: PairId {
-    if offers.list_at(at).has(pair) { Int(pair) < @pairs.size }
+// Returns the mean of what a state's lists are worth, a bound on its rounding, and each list's
+// worth.
+fn Planner.mean_of(self, offers: Offers) -> (F64, F64, ProofOnly<List<F64>>) {
+  proved require every pair: PairId {
+    if offers.has(pair) { Int(pair) < @pairs.size }
   }
 
+  claim @are_worth(offers, result.2) and is_mean(offers, result.2, result.0, result.1)
+
   latest = @best_of(offers.latest)
-  if offers.earlier.is_empty() { return (latest, 0.0) }
+  if offers.earlier.is_empty() { return (latest, 0.0, proof_only([latest])) }
 
   var total = 0.0, size = 0.0
+  spec var worths = List<F64>()
   for at in 0..offers.list_count() {
+    invariant worths.size == at
+    invariant every done, worth in worths { @is_worth(offers.list_at(done), worth) }
+    invariant identical(total, worths.sum()) and identical(size, worths.sum(worth => worth.abs()))
+
     worth = if at < offers.earlier.size { @best_of(offers.earlier[at]) } else { latest }
+    spec worths = worths + [worth]
     total += worth
     size += worth.abs()
   }
 
-  (total / F64(offers.list_count()), F64.epsilon() * size)
+  (total / F64(offers.list_count()), F64.epsilon() * size, proof_only(worths))
 }
 
 // Returns what a list is worth, which is the highest estimate in it, or 0 if it's empty.
@@ -337,6 +350,7 @@ internal fn Planner.grow_to_fit<State: Key + Copy + Owned, Action: Key + Copy + 
 ) {
   proved require @fits(earlier) and model.extends(earlier)
   claim @fits(model)
+  claim every state: StateId { identical(@offers(state), (old self).offers(state)) }
   claim every at in old @pairs.size..@pairs.size {
     identical(@pairs[at], PairEstimate { value: @options.initial_value })
   }

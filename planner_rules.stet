@@ -7,7 +7,10 @@ internal spec fn Planner.fits<State: Key + Copy + Owned, Action: Key + Copy + Ow
   self,
   model: Model<State, Action>,
 ) -> Bool {
-  @has_ids_of(model) and @has_queued_work(except: none) and @has_state_values(except: none)
+  @has_ids_of(model)
+    and @has_offers(model, except: none)
+    and @has_queued_work(except: none)
+    and @has_state_values(except: none)
 }
 
 // It has an estimate for each id. Each pair on offer belongs to its state, and only tried pairs are
@@ -20,7 +23,9 @@ internal spec fn Planner.has_ids_of<State: Key + Copy + Owned, Action: Key + Cop
     and @states.size == model.state_count()
     and (every state: StateId {
       if Int(state) < @states.size {
-        every pair in @states[Int(state)].offers.latest { model.is_in(pair, state) }
+        every pair: PairId {
+          if @states[Int(state)].offers.has(pair) { model.is_in(pair, state) }
+        }
       }
     })
     and (every pair: PairId {
@@ -31,6 +36,19 @@ internal spec fn Planner.has_ids_of<State: Key + Copy + Owned, Action: Key + Cop
         identical(@pairs[Int(pair)], PairEstimate { value: @options.initial_value })
       }
     }
+}
+
+// No state where an action was tried is unexplored.
+internal spec fn Planner.has_offers<State: Key + Copy + Owned, Action: Key + Copy + Owned>(
+  self,
+  model: Model<State, Action>,
+  except: PairId?,
+) -> Bool {
+  every pair: PairId {
+    if pair != except and model.is_tried(pair) {
+      @states.get(Int(model.state_of(pair))) is some(state) and not state.offers.is_unexplored()
+    }
+  }
 }
 
 // Each pair whose pending change is past the tolerance is queued, and no priority is out of date.
@@ -47,17 +65,34 @@ internal spec fn Planner.has_queued_work(self, except: PairId?) -> Bool {
   }
 }
 
-// Each state is worth what its latest list is, or the initial value if it's unexplored.
+// Each state is worth the mean of its lists, or the initial value if it's unexplored.
 internal spec fn Planner.has_state_values(self, except: StateId?) -> Bool {
   every id: StateId {
     if id != except and Int(id) < @states.size {
       state = @states[Int(id)]
       if state.offers.is_unexplored() {
-        identical(state.value, @options.initial_value)
+        identical(state.value, @options.initial_value) and state.rounding == 0.0
       } else {
-        @is_worth(state.offers.latest, state.value)
+        @are_worth(state.offers, state.worths)
+          and is_mean(state.offers, state.worths, state.value, state.rounding)
       }
     }
+  }
+}
+
+// There's a worth for each list, or just one if none is stored but the latest.
+spec fn Planner.are_worth(self, offers: Offers, worths: [F64]) -> Bool {
+  worths.size == (if offers.earlier.is_empty() { 1 } else { offers.list_count() })
+    and every at, worth in worths { @is_worth(offers.list_at(at), worth) }
+}
+
+// The mean of lists that don't vary is exactly what each is worth.
+spec fn is_mean(offers: Offers, worths: [F64], mean: F64, rounding: F64) -> Bool {
+  if offers.earlier.is_empty() {
+    worths.size == 1 and identical(mean, worths[0]) and rounding == 0.0
+  } else {
+    identical(mean, worths.sum() / F64(offers.list_count()))
+      and identical(rounding, F64.epsilon() * worths.sum(worth => worth.abs()))
   }
 }
 

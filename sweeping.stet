@@ -46,6 +46,9 @@ pub type Learner<State: Key + Copy + Owned, Action: Key + Copy + Owned> {
   cut_short: Set<StateId>,
 }
   claim @planner.fits(@model)
+  claim every id: StateId {
+    if @cut_short.has(id) { Int(id) < @model.state_count() }
+  }
   claim every pub method { @planner.is_from_updates(old @planner) }
   claim every pub method { identical(@planner.options, old @planner.options) }
 
@@ -72,7 +75,7 @@ pub fn Learner.recommend(edit self, state: State, allowed: [Action]) -> Action? 
   claim (result is none) == allowed.is_empty()
   claim if result is some(action) { allowed.has(action) }
   claim Planner.update never called
-  claim @model.has_counts_of(old @model)
+  claim @model.has_counts_of(old @model) and identical(@cut_short, old @cut_short)
 
   // The first untried action goes first. None scores higher, or ties and has waited longer.
   claim if allowed.first_where(action => (old self).tries(state, action) == 0) is some(untried) {
@@ -85,6 +88,9 @@ pub fn Learner.recommend(edit self, state: State, allowed: [Action]) -> Action? 
 
   // The bonus never leaks into an estimate.
   claim every s: State, a: Action { identical(@estimate(s, a), (old self).estimate(s, a)) }
+
+  // No other state's lists change.
+  claim @planner.keeps_offers(old @planner, except: @model.find_state(state))
 
   // The state remembers this list, unless it may only mean that time ran out.
   claim if allowed.is_empty() and (old self).was_cut_short_in(state) {
@@ -134,6 +140,8 @@ fn Learner.find_or_add_choices(
   }
 
   claim @model.has_counts_of(old @model) and @planner.is_from_updates(old @planner)
+  claim @planner.keeps_offers(old @planner, except: none)
+  claim identical(@planner.offers(result.0), (old self).offers(state))
   claim every s: State, a: Action { identical(@estimate(s, a), (old self).estimate(s, a)) }
 
   origin = @model.find_or_add_state(state)
@@ -236,6 +244,22 @@ pub fn Learner.observe(
     }
   }
 
+  // The action joins its state's latest list, and no other state's lists change.
+  claim @planner.keeps_offers(old @planner, except: @model.find_state(state))
+  claim if succeeds {
+    @model.find_pair(state, action) is some(pair)
+      and @offers(state).has_joined((old self).offers(state), pair)
+  }
+
+  // The state that it led to notes whether it was cut short, and no other does.
+  claim if succeeds {
+    every s: State {
+      @was_cut_short_in(s)
+        == (outcome == :cut_short(s)
+          or (outcome != :continued(s) and (old self).was_cut_short_in(s)))
+    }
+  }
+
   // This action's bonus starts again, and every other has waited one step longer.
   claim if succeeds {
     every s: State, a: Action {
@@ -266,6 +290,10 @@ pub fn Learner.observe(
 
   @planner.grow_to_fit(@model, proof_only(old @model))
 
+  // The new ids haven't changed what any state remembers.
+  prove every s: State { @was_cut_short_in(s) == (old self).was_cut_short_in(s) }
+  prove identical(@planner.offers(origin), (old self).offers(state))
+
   // No estimate has changed so far, and an untried action has the initial value.
   prove every s: State, a: Action {
     if @model.find_pair(s, a) is some(found) {
@@ -290,7 +318,8 @@ pub fn Learner.observe(
 pub fn Learner.plan(edit self, budget: Size) -> ignorable Int {
   claim result == Planner.update.calls.size and result <= budget
   claim result == budget or @backlog() == 0
-  claim identical(@model, old @model)
+  claim identical(@model, old @model) and identical(@cut_short, old @cut_short)
+  claim @planner.keeps_offers(old @planner, except: none)
 
   // One update takes an estimate to its target, in which an ending has no future value.
   claim if result <= 1 {
