@@ -1,10 +1,7 @@
 # Notes
 
 ## Open questions
-- **Should the bonus also count in planning, as in Dyna-Q+?** Here it only ranks the actions of the state that was asked about. That keeps the estimates true to the rewards and lets planning come to rest, but the learner doesn't plan a trip to a distant action just because it's stale. With the default options, and a reward of 1 for stopping at any stage, it takes 40,000 steps to get through 10 stages, and doesn't get through 20 in 5 million.
-- **What is one unit of the budget?** One update, which works out one action's estimate in one state afresh. It's a count of updates and not of time. One update, or one `recommend` with a changed list, can visit every action that has led to its state, which takes milliseconds for 100,000 of them. The alternative is to count those visits, and spread a pass over several steps.
-- **Should a state that can never be acted in keep the initial value?** It does, whether a time limit always stops the episode there or its list is empty, since neither is a true ending. If the initial value is high, the learner then heads there forever: in one such world it earned 3 in 100,000 episodes, where it could have earned 1 in each. The alternatives are to take an empty list as an ending, and to let the initial value fade with each arrival.
-- **Should a report update its own estimate at once, outside the budget?** Here it waits its turn like any other change. So even an action that truly ended reads as the initial value for a while, and noisy rewards elsewhere can keep `best_known` wrong about it for thousands of steps.
+None.
 
 ## Rules that must always hold
 1. I'm only ever recommended an action that I listed as allowed, and I always get one if I listed any.
