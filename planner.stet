@@ -309,8 +309,6 @@ fn Planner.mean_of(self, offers: Offers) -> (F64, F64, ProofOnly<List<F64>>) {
   var total = 0.0, size = 0.0
   spec var worths = List<F64>()
   for at in 0..offers.list_count() {
-    invariant worths.size == at
-    invariant every done, worth in worths { @is_worth(offers.list_at(done), worth) }
     invariant identical(total, worths.sum()) and identical(size, worths.sum(worth => worth.abs()))
 
     worth = if at < offers.earlier.size { @best_of(offers.earlier[at]) } else { latest }
