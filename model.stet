@@ -91,6 +91,21 @@ internal fn Model.arrivals(self, state: State, action: Action, next: State) -> I
   @tally(pair).arrivals.get(reached) else 0
 }
 
+// Returns each state that has a tried pair, with those pairs' actions, all in order of their ids.
+internal fn Model.reported(self) -> List<(State, List<Action>)> {
+  var actions = List.filled(@states.size, List<Action>())
+  for (state, action), tally in @pairs {
+    if tally.tries > 0 { actions[state.position(actions.size)].push(action) }
+  }
+
+  var found = List<(State, List<Action>)>()
+  for at in 0..@states.size {
+    if not actions[at].is_empty() { found.push((@states.key_at(at), actions[at])) }
+  }
+
+  found
+}
+
 internal spec fn Model.total_reward(self, state: State, action: Action) -> F64 {
   pair = @find_pair(state, action) else return 0.0
   @tally(pair).total_reward

@@ -363,6 +363,10 @@ pub fn Learner.arrivals(self, state: State, action: Action, next: State) -> Int 
   @model.arrivals(state, action, next)
 }
 
+// Returns each state in which you've reported an action, with the actions that you've reported
+// there. Both are in the order that they first came up, in `recommend` or an accepted report.
+pub fn Learner.reported(self) -> List<(State, List<Action>)> { @model.reported() }
+
 // The claims above are written in terms of these definitions.
 
 spec fn Learner.has_updated(

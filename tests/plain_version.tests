@@ -31,6 +31,8 @@ type PlainLearner {
   reports: List<Report> = [],
   // Every list that has counted, oldest first.
   lists: Map<Room, List<List<Door>>> = Map(),
+  // Every room and door that has come up, in that order.
+  met: Map<Room, List<Door>> = Map(),
 }
 
 fn PlainLearner.tries(self, room: Room, door: Door) -> List<Report> {
@@ -58,12 +60,26 @@ fn PlainLearner.best(self, estimates: Estimates, room: Room, doors: [Door]) -> F
   doors.map(door => estimates.get((room, door)) else @options.initial_value).max()
 }
 
+fn PlainLearner.meet(edit self, room: Room, doors: [Door]) {
+  edit known = @met.get_or_insert(room, [])
+  for door in doors { known.push_unique(door) }
+}
+
+fn PlainLearner.reported(self) -> List<(Room, List<Door>)> {
+  @met
+    .map((room, doors) => (room, doors.filter(door => not @tries(room, door).is_empty())))
+    .filter(((_, doors)) => not doors.is_empty())
+}
+
 fn PlainLearner.report(edit self, report: Report) {
   @reports.push(report)
+  @meet(report.room, [report.door])
+  if report.outcome is :continued(next) | :cut_short(next) { @meet(next, []) }
   if edit @lists.get(report.room) is some(lists) { lists[lists.size - 1].push(report.door) }
 }
 
 fn PlainLearner.list(edit self, room: Room, doors: [Door]) {
+  @meet(room, doors)
   arrival = @reports.last_where(report => {
     report.outcome == :continued(room) or report.outcome == :cut_short(room)
   })
@@ -105,6 +121,7 @@ fn largest_gap(a: Estimates, b: Estimates) -> F64 {
 
 fn expect_same_counts(learner: Learner<Room, Door>, plain: PlainLearner) {
   expect learner.steps() == plain.reports.size
+  expect learner.reported() == plain.reported()
   for room in Room.all {
     for door in Door.all {
       outcomes = plain.tries(room, door).map(report => report.outcome)

@@ -1,0 +1,16 @@
+// A small world that several files of tests start from.
+
+import sweeping { Learner, Options }
+
+pub type Place = porch | hall | cellar | attic
+pub type Move = red | green | blue | enter | dig
+
+// In the hall, red has paid 1 and green 9. Entering from the porch has led there. Nothing has been
+// updated yet.
+pub fn seen_the_hall() -> Learner<Place, Move> {
+  var learner = Learner<Place, Move>.new(Options { discount: 0.5, budget: 0 })
+  learner.observe(:hall, :red, 1.0, :ended)
+  learner.observe(:hall, :green, 9.0, :ended)
+  learner.observe(:porch, :enter, 0.0, :continued(:hall))
+  learner
+}
