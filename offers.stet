@@ -22,6 +22,9 @@ internal fn Offers.new() -> Offers { Offers {} }
 
 internal fn Offers.list_count(self) -> Int { @earlier.size + @repeats }
 
+// Returns whether the state has had neither a list nor a report.
+internal fn Offers.is_unexplored(self) -> Bool { @repeats == 0 and @latest.is_empty() }
+
 // Adds a list, and forgets the oldest if there's no room for it.
 internal fn Offers.remember(edit self, take list: List<PairId>) {
   claim @has_remembered(old self, list)
@@ -72,9 +75,6 @@ internal spec fn Offers.list_at(self, at: Int) -> [PairId] {
 internal spec fn Offers.has(self, pair: PairId) -> Bool {
   @latest.has(pair) or any list in @earlier { list.has(pair) }
 }
-
-// The state has had neither a list nor a report.
-internal spec fn Offers.is_unexplored(self) -> Bool { @repeats == 0 and @latest.is_empty() }
 
 // It has this list, and before that the latest 19 that it had.
 internal spec fn Offers.has_remembered(self, before: Offers, list: [PairId]) -> Bool {

@@ -24,3 +24,11 @@ pub data Options {
   // toward them from afar.
   initial_value: Reward = 0.0,
 }
+
+// Returns whether the two differ in nothing but their budgets and exploration. An estimate shows
+// the sign of an initial value of 0, so that counts.
+internal fn Options.calls_for_same_work(self, other: Options) -> Bool {
+  @discount == other.discount
+    and @tolerance == other.tolerance
+    and @initial_value.bits() == other.initial_value.bits()
+}

@@ -35,7 +35,9 @@ pub type Planner {
 }
   claim @queue.is_valid()
   // Estimates only change in the updates that the budget counts.
-  claim every method except [sweep, update] { @keeps_estimates(old self, except: none) }
+  claim every method except [sweep, update, set_options] {
+    @keeps_estimates(old self, except: none)
+  }
   claim every method except [notice, remember] { @keeps_offers(old self, except: none) }
   // Work only leaves the queue in a sweep.
   claim every method except [sweep] { @queue.has_all_of(old @queue) }
@@ -119,6 +121,33 @@ internal fn Planner.remember<State: Key + Copy + Owned, Action: Key + Copy + Own
 
   @states[state.position(@states.size)].offers.remember(choices)
   @revalue(model, state)
+}
+
+// Replaces the options. If that moves any target or the tolerance, it works out every pending
+// change afresh.
+internal fn Planner.set_options<State: Key + Copy + Owned, Action: Key + Copy + Owned>(
+  edit self,
+  model: Model<State, Action>,
+  options: Options,
+) {
+  before = replace(edit @options, options)
+  if options.calls_for_same_work(before) { return }
+
+  for at, edit pair in @pairs {
+    if model.tally(PairId(at)).tries == 0 { pair.value = options.initial_value }
+  }
+
+  @value_every_state()
+
+  // Adding a share of each state's change, as `revalue` does, would miss a new discount, and could
+  // leave rounding errors that only the old tolerance or initial value made negligible.
+  for at in 0..@pairs.size {
+    pair = PairId(at)
+    tally = model.tally(pair)
+    if tally.tries > 0 {
+      @set_pending_change(pair, @replay(tally, @estimate(pair)) - @estimate(pair))
+    }
+  }
 }
 
 // Updates estimates until the budget or the queue runs out, and returns how many it updated.
@@ -262,12 +291,9 @@ fn Planner.revalue<State: Key + Copy + Owned, Action: Key + Copy + Owned>(
   claim @fits(model)
   claim @passes_back(old self, model, state, except: none)
 
-  (value, rounding, worths) = @mean_of(@states[state.position(@states.size)].offers)
-  change = value - @value(state)
-  edit estimate = @states[state.position(@states.size)]
-  estimate.value = value
-  estimate.rounding = rounding
-  estimate.worths = worths
+  before = @value(state)
+  @set_value(state)
+  change = @value(state) - before
   if change == 0.0 { return }
 
   predecessors = model.predecessors(state)
@@ -292,6 +318,27 @@ fn Planner.revalue<State: Key + Copy + Owned, Action: Key + Copy + Owned>(
     effect = @options.discount * model.tally(pair).chance_of(state) * change
     @set_pending_change(pair, @pending_change(pair) + effect)
   }
+}
+
+// Sets each state's value from its offers, and passes nothing back.
+fn Planner.value_every_state(edit self) {
+  for at in 0..@states.size {
+    if @states[at].offers.is_unexplored() {
+      @states[at].value = @options.initial_value
+    } else {
+      @set_value(StateId(at))
+    }
+  }
+}
+
+fn Planner.set_value(edit self, state: StateId) {
+  proved require Int(state) < @states.size
+
+  (value, rounding, worths) = @mean_of(@states[Int(state)].offers)
+  edit estimate = @states[Int(state)]
+  estimate.value = value
+  estimate.rounding = rounding
+  estimate.worths = worths
 }
 
 // Returns the mean of what a state's lists are worth, a bound on its rounding, and each list's

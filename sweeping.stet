@@ -49,8 +49,8 @@ pub type Learner<State: Key + Copy + Owned, Action: Key + Copy + Owned> {
   claim every id: StateId {
     if @cut_short.has(id) { Int(id) < @model.state_count() }
   }
-  claim every pub method { @planner.is_from_updates(old @planner) }
-  claim every pub method { identical(@planner.options, old @planner.options) }
+  claim every pub method except [set_options] { @planner.is_from_updates(old @planner) }
+  claim every pub method except [set_options] { identical(@planner.options, old @planner.options) }
 
 pub fn Learner.new(options: Options = Options {}) -> Learner<State, Action> {
   claim identical(result.planner.options, options)
@@ -366,6 +366,12 @@ pub fn Learner.arrivals(self, state: State, action: Action, next: State) -> Int 
 // Returns each state in which you've reported an action, with the actions that you've reported
 // there. Both are in the order that they first came up, in `recommend` or an accepted report.
 pub fn Learner.reported(self) -> List<(State, List<Action>)> { @model.reported() }
+
+pub fn Learner.options(self) -> Options { @planner.options }
+
+// Replaces the options, and keeps all that's been learned. This makes no updates. After a new
+// discount, tolerance or initial value, the estimates that are now off wait in the backlog.
+pub fn Learner.set_options(edit self, options: Options) { @planner.set_options(@model, options) }
 
 // The claims above are written in terms of these definitions.
 

@@ -14,3 +14,12 @@ pub fn seen_the_hall() -> Learner<Place, Move> {
   learner.observe(:porch, :enter, 0.0, :continued(:hall))
   learner
 }
+
+pub fn settle(edit learner: Learner<Place, Move>) {
+  learner.plan(1000)
+  expect learner.backlog() == 0
+}
+
+pub fn expect_entering(learner: Learner<Place, Move>, expected: F64) {
+  expect learner.estimate(:porch, :enter) is some(value) and value.is_near(expected, 1e-6)
+}

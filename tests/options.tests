@@ -1,4 +1,5 @@
 import sweeping { Discount, Learner, Margin, Options, Reward }
+import ./hall { expect_entering, seen_the_hall, settle }
 
 test "the defaults are those that the README gives" {
   expect Options {} == Options {
@@ -32,4 +33,56 @@ test "each range has its ends, and nothing past them" {
   expect [-1e-300, too_large, F64.nan()].all(x => Margin.of(x) is none)
   expect [-1e250, 1e250].all(x => Reward.of(x) is not none)
   expect [-too_large, too_large, F64.nan()].all(x => Reward.of(x) is none)
+}
+
+test "a new discount or initial value queues what it affects, and makes no update" {
+  var learner = seen_the_hall()
+  settle(edit learner)
+  learner.set_options(Options { ..learner.options(), discount: 0.9 })
+  expect_entering(learner, 4.5)
+  expect learner.backlog() == 1
+  settle(edit learner)
+  expect_entering(learner, 8.1)
+
+  _ = learner.recommend(:hall, [:green, :blue])
+  learner.set_options(Options { ..learner.options(), initial_value: 20.0 })
+  expect_entering(learner, 8.1)
+  expect learner.estimate(:hall, :blue) is none and learner.backlog() == 1
+  settle(edit learner)
+  expect_entering(learner, 18.0)
+  expect learner.estimate(:hall, :green) == 9.0 and learner.steps() == 3
+}
+
+test "work that was waiting stays under a higher tolerance" {
+  var learner = seen_the_hall()
+  learner.set_options(Options { ..learner.options(), tolerance: 100.0 })
+  expect learner.backlog() == 2 and learner.plan(1) == 1
+  expect learner.estimate(:hall, :green) == 9.0 and learner.estimate(:hall, :red) == 0.0
+  expect learner.plan(9) == 1 and learner.estimate(:hall, :red) == 1.0
+}
+
+test "a new budget or exploration leaves the order of tied work alone" {
+  var learner = Learner<Int, Int>.new(Options { budget: 0 })
+  for state in reverse 0..30 { learner.observe(state * 7 % 30, 0, 1.0, :continued(state)) }
+  var changed = copy learner
+  changed.set_options(Options { budget: 3, exploration: 5.0 })
+  for _ in 0..100 {
+    expect changed.plan(1) == learner.plan(1)
+    for state in 0..30 {
+      expect changed.estimate(state, 0) == learner.estimate(state, 0)
+    }
+  }
+
+  expect changed.observe(0, 0, 1.0, :ended) == 3
+}
+
+test "a huge initial value leaves no trace once it's withdrawn" {
+  var learner =
+    Learner<Int, Int>.new(Options { budget: each(0, 20), initial_value: each(1e250, -1e250) })
+  learner.observe(0, 0, 1.0, :continued(1))
+  learner.observe(1, 0, 0.5, :cut_short(2))
+  _ = learner.recommend(1, [0, 1])
+  learner.set_options(Options { discount: 0.5 })
+  learner.plan(100)
+  expect learner.backlog() == 0 and learner.estimate(0, 0) == 1.25
 }

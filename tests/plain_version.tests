@@ -9,7 +9,8 @@ type Door = red | green | blue
 type Estimates = Map<(Room, Door), F64>
 
 data Report { room: Room, door: Door, reward: i8, outcome: Outcome<Room> }
-type Step = observe(Report) | recommend(Room, List<Door>) | plan_once
+type Step = observe(Report) | recommend(Room, List<Door>) | plan_once | set_options(OptionSet)
+type OptionSet = Int where 0 <= it < option_sets.size
 
 const option_sets: List<Options> = [
   // Work piles up, and the bonus often decides.
@@ -181,7 +182,7 @@ fn expect_agreement(options: Options, steps: [Step]) {
         expect before.all(((room, door), value) => twin.estimate(room, door) == value)
 
         var updates = 0
-        for _ in 0..options.budget { updates += expect_best_update(edit twin, plain) }
+        for _ in 0..plain.options.budget { updates += expect_best_update(edit twin, plain) }
         expect learner.observe(report.room, report.door, F64(report.reward), report.outcome)
           == updates
       }
@@ -197,6 +198,18 @@ fn expect_agreement(options: Options, steps: [Step]) {
         plain.list(room, doors)
       }
       :plan_once => expect learner.plan(1) == expect_best_update(edit twin, plain)
+      :set_options(choice) => {
+        waiting = learner.backlog()
+        plain.options = option_sets[choice]
+        learner.set_options(plain.options)
+        twin.set_options(Options { ..plain.options, budget: 0 })
+        expect learner.options() == plain.options and estimates_of(learner) == before
+
+        off = plain.targets(before).count(
+          (pair, target) => not target.is_near(before[pair], plain.options.tolerance + rounding)
+        )
+        expect learner.backlog() >= max(waiting, off)
+      }
     }
 
     expect estimates_of(learner) == estimates_of(twin) and learner.backlog() == twin.backlog()
@@ -223,6 +236,19 @@ test "it agrees with the plain version as lists repeat and fade" {
     step = random_step(edit rng)
     steps.grow_by(if step is :recommend(_, _) { rng.between(1, 22) } else { 1 }, step)
   }
+
+  expect_agreement(each(option_sets), steps)
+}
+
+test "it agrees with the plain version as the options change" {
+  var rng = random.new(each(0..10))
+  steps = List.filled_by(300, _ => {
+    if rng.chance(0.05) {
+      Step.set_options(rng.below(option_sets.size))
+    } else {
+      random_step(edit rng)
+    }
+  })
 
   expect_agreement(each(option_sets), steps)
 }

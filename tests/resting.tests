@@ -93,6 +93,28 @@ test "loops of any scale come to rest at the right estimates" (seed: u32) {
   }
 }
 
+test "loops of any scale come to rest at the right estimates for new options" (seed: u32) {
+  var rng = random.new(seed)
+  for unit in [1e-320, 1.0, 1e12, 1e240] {
+    discount = [0.0, 0.5, 0.9, 0.95][rng.below(4)]
+    reports = mirrored_loop(edit rng, discount, unit)
+    var learner = Learner<Int, Int>.new(Options {
+      discount: [0.0, 0.5, 0.99][rng.below(3)],
+      tolerance: [0.0, unit, 1e250][rng.below(3)],
+      initial_value: [0.0, 1e9 * unit][rng.below(2)],
+    })
+
+    for report in reports {
+      learner.observe(report.state, 0, report.reward, report.outcome)
+    }
+
+    learner.set_options(Options { discount, tolerance: 0.0 })
+    learner.plan(100_000)
+    expect learner.backlog() == 0
+    expect_settled(learner, discount, reports)
+  }
+}
+
 test "a small change to a large value still spreads back, at a discount of almost 1" {
   var learner = Learner<Int, Int>.new(Options { discount: F64(1.0).nextafter(0.0) })
   for state in 0..10 { learner.observe(state, 0, 0.0, :continued(state + 1)) }
