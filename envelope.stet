@@ -1,0 +1,44 @@
+// What goes around a save's contents, so that any other bytes can be refused. In order, a save has
+// a signature, its format's version, its contents, and a checksum of all those.
+//
+// Later versions have to keep this envelope, or they'd be taken for damaged saves.
+
+import crc
+
+const signature: [u8] = "sweeping"
+const version: u8 = 1
+const checksum_size = 4
+
+// Why some bytes couldn't be restored.
+pub type RestoreError =
+  // They're empty, or don't begin as a save does.
+  | not_a_save
+  // They've been cut off, added to or changed.
+  | damaged
+  // They're in a version of the format that this release doesn't know.
+  | unknown_version(Int)
+
+RestoreError is Shown {
+  fn text(self) -> Text {
+    match self {
+      :not_a_save => "these bytes aren't a saved learner"
+      :damaged => "the save has been cut off, added to or damaged"
+      :unknown_version(found) => "the save's format is version {found}, and only {version} is known"
+    }
+  }
+}
+
+internal fn wrap(contents: [u8]) -> List<u8> {
+  var saved = concat([signature, [version], contents])
+  saved.put_le32(crc.crc32(0, saved))
+  saved
+}
+
+// Returns a save's contents.
+internal fn unwrap(saved: [u8]) -> [u8] fails RestoreError {
+  if not saved.starts_with(signature) { fail :not_a_save }
+  end = saved.size - checksum_size
+  if end <= signature.size or saved.le32(end) != crc.crc32(0, saved[..end]) { fail :damaged }
+  if saved[signature.size] != version { fail :unknown_version(saved[signature.size]) }
+  saved[signature.size + 1..end]
+}

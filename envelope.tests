@@ -1,0 +1,25 @@
+test "what's wrapped comes back" (contents: List<u8>) { expect unwrap(wrap(contents)) == contents }
+
+test "other bytes are told apart from a damaged save" {
+  expect unwrap(each("", "hello", "some text that's as long as a save")) fails :not_a_save
+  saved = wrap("abc")
+  for size in signature.size..saved.size { expect unwrap(saved[..size]) fails :damaged }
+}
+
+test "an unknown version is told apart from a damaged one" {
+  found = each(0, 2, 255)
+  var saved = wrap("abc")
+  saved[signature.size] = u8(found)
+  expect unwrap(saved) fails :damaged
+
+  saved.truncate(saved.size - checksum_size)
+  saved.put_le32(crc.crc32(0, saved))
+  message = {
+    _ = unwrap(saved)
+    ""
+  } catch error {
+    "{error}"
+  }
+
+  expect message == "the save's format is version {found}, and only 1 is known"
+}
