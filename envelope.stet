@@ -17,6 +17,12 @@ pub type RestoreError =
   | damaged
   // They're in a version of the format that this release doesn't know.
   | unknown_version(Int)
+  // The save's states, or its actions, can't be read as your type.
+  | unreadable_states
+  | unreadable_actions
+  // Two states, or two actions, that differed now read as the same one.
+  | merged_states
+  | merged_actions
 
 RestoreError is Shown {
   fn text(self) -> Text {
@@ -24,6 +30,10 @@ RestoreError is Shown {
       :not_a_save => "these bytes aren't a saved learner"
       :damaged => "the save has been cut off, added to or damaged"
       :unknown_version(found) => "the save's format is version {found}, and only {version} is known"
+      :unreadable_states => "the saved states can't be read as this program's type of states"
+      :unreadable_actions => "the saved actions can't be read as this program's type of actions"
+      :merged_states => "two of the saved states now read as the same one"
+      :merged_actions => "two of the saved actions now read as the same one"
     }
   }
 }

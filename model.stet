@@ -1,6 +1,11 @@
 // The learned model: counts of what really happened. It holds no estimates, and planning only ever
 // reads it.
 
+part model_saving
+
+import bytes { Anywhere, Bytes }
+import ./envelope { RestoreError }
+
 // No Map's size is more than this.
 const max_ids = 1 << 56
 

@@ -1,0 +1,106 @@
+// How a Model is saved and restored.
+
+part of model
+
+pub Tally is Bytes
+
+// The user's own values are encoded apart from the rest, so that a save that doesn't suit their
+// types can be told from a damaged one.
+pub type SavedModel {
+  // The bytes of a list of the states, by id.
+  states: List<u8>,
+  // The bytes of a list of the actions. It has each just once, so two that come to read alike are
+  // noticed even if no state has both.
+  actions: List<u8>,
+  pairs: List<SavedPair>,
+  // The tallies don't give these lists' order, which decides how ties are queued.
+  predecessors: List<List<PairId>>,
+  steps: Count,
+}
+
+pub SavedModel is Bytes
+
+// The action is a position in the list of actions.
+data SavedPair { state: StateId, action: Size, tally: Tally }
+
+internal fn Model.save<State: Bytes<Anywhere>, Action: Bytes<Anywhere>>(self) -> SavedModel
+    fails TooDeep {
+  var actions = Map<Action, Size>(), pairs = List<SavedPair>()
+  pairs.reserve(@pairs.size)
+  for (state, action), tally in @pairs {
+    pairs.push(SavedPair { state, action: actions.get_or_insert(action, actions.size), tally })
+  }
+
+  SavedModel {
+    states: encode_all(@states.keys()),
+    actions: encode_all(actions.keys()),
+    pairs,
+    predecessors: @states.values(),
+    steps: @steps,
+  }
+}
+
+// Unlike `bytes.encode`, this accepts a type that contains itself.
+fn encode_all<T: Bytes<Anywhere>>(values: List<T>) -> List<u8> fails TooDeep {
+  var encoded = List<u8>()
+  bytes.encode_deep_to(values, edit encoded)
+  encoded
+}
+
+internal fn Model.restore<State: Bytes<Anywhere>, Action: Bytes<Anywhere>>(
+  take saved: SavedModel,
+) -> Model<State, Action> fails RestoreError {
+  keys = bytes.try_decode<List<State>>(saved.states) else fail :unreadable_states
+  actions = bytes.try_decode<List<Action>>(saved.actions) else fail :unreadable_actions
+  if Set.of(actions).size != actions.size { fail :merged_actions }
+  if keys.size != saved.predecessors.size or not saved.is_consistent() { fail :damaged }
+
+  var states = Map<State, List<PairId>>()
+  states.reserve(keys.size)
+  for at, predecessors in take saved.predecessors {
+    if states.put(keys[at], predecessors) is not none { fail :merged_states }
+  }
+
+  var pairs = Map<(StateId, Action), Tally>()
+  pairs.reserve(saved.pairs.size)
+  for pair in take saved.pairs {
+    action = actions.get(pair.action) else fail :damaged
+    if pairs.put((pair.state, action), pair.tally) is not none { fail :damaged }
+  }
+
+  Model { states, pairs, steps: saved.steps }
+}
+
+// Returns whether it keeps the rules that a Model does, which a forged save may not.
+fn SavedModel.is_consistent(self) -> Bool {
+  state_count = @predecessors.size
+  if not @pairs.all(pair => pair.is_within(state_count, @steps)) { return false }
+  found = find_predecessors(@pairs, state_count)
+  for at, listed in @predecessors {
+    if listed.sorted_by(pair => Int(pair)) != found[at] { return false }
+  }
+
+  true
+}
+
+fn SavedPair.is_within(self, state_count: Size, steps: Count) -> Bool {
+  Int(@state) < state_count
+    and @tally.arrivals.all((next, _) => Int(next) < state_count)
+    and @tally.tries <= @tally.last_step <= steps
+}
+
+// Returns the pairs that have led to each state, in order of their ids.
+fn find_predecessors(pairs: [SavedPair], state_count: Size) -> List<List<PairId>> {
+  proved require every pair in pairs {
+    every next, _ in pair.tally.arrivals { Int(next) < state_count }
+  }
+
+  claim result.size == state_count
+
+  var found = List.filled(state_count, List<PairId>())
+  for at, pair in pairs {
+    for next, _ in pair.tally.arrivals { found[Int(next)].push(PairId(at)) }
+  }
+
+  found
+}
