@@ -1,5 +1,6 @@
 // What has been on offer in one state, which decides what planning takes the state to be worth.
 
+import bytes { Bytes }
 import ./model { PairId }
 
 // How many of its latest lists a state remembers.
@@ -18,12 +19,19 @@ pub type Offers {
   claim @earlier.size + @repeats <= max_lists
   claim @repeats > 0 or @earlier.is_empty()
 
+pub Offers is Bytes
+
 internal fn Offers.new() -> Offers { Offers {} }
 
 internal fn Offers.list_count(self) -> Int { @earlier.size + @repeats }
 
 // Returns whether the state has had neither a list nor a report.
 internal fn Offers.is_unexplored(self) -> Bool { @repeats == 0 and @latest.is_empty() }
+
+// Returns whether every pair in every list passes a test.
+internal fn Offers.all(self, passes: pure fn(PairId) -> Bool) -> Bool {
+  @latest.all(passes) and @earlier.all(list => list.all(passes))
+}
 
 // Adds a list, and forgets the oldest if there's no room for it.
 internal fn Offers.remember(edit self, take list: List<PairId>) {

@@ -23,6 +23,10 @@ internal fn PairQueue.size(self) -> Int { @heap.size }
 
 internal fn PairQueue.has(self, pair: PairId) -> Bool { @positions.get(Int(pair)) is some(some(_)) }
 
+// Returns the queued pairs. No entry outranks its parent, so setting them in this order builds the
+// same heap again, which breaks ties in the same way.
+internal fn PairQueue.pairs(self) -> List<PairId> { @heap.map(entry => entry.pair) }
+
 // Queues a pair, or changes its priority if it's already queued.
 internal fn PairQueue.set(edit self, pair: PairId, priority: F64) {
   proved require @is_valid()

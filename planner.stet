@@ -1,8 +1,9 @@
 // Prioritized sweeping: keeps an estimate for each pair of a Model, and brings them into line with
 // it one at a time, starting with the one that's furthest off.
 
-part planner_rules
+part planner_rules, planner_saving
 
+import bytes { Bytes }
 import ./model { Model, PairId, StateId, Tally }
 import ./offers { Offers }
 import ./options { Options }
@@ -134,7 +135,7 @@ internal fn Planner.set_options<State: Key + Copy + Owned, Action: Key + Copy + 
   if options.calls_for_same_work(before) { return }
 
   for at, edit pair in @pairs {
-    if model.tally(PairId(at)).tries == 0 { pair.value = options.initial_value }
+    if not model.is_tried(PairId(at)) { pair.value = options.initial_value }
   }
 
   @value_every_state()
@@ -143,9 +144,8 @@ internal fn Planner.set_options<State: Key + Copy + Owned, Action: Key + Copy + 
   // leave rounding errors that only the old tolerance or initial value made negligible.
   for at in 0..@pairs.size {
     pair = PairId(at)
-    tally = model.tally(pair)
-    if tally.tries > 0 {
-      @set_pending_change(pair, @replay(tally, @estimate(pair)) - @estimate(pair))
+    if model.is_tried(pair) {
+      @set_pending_change(pair, @replay(model.tally(pair), @estimate(pair)) - @estimate(pair))
     }
   }
 }

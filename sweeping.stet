@@ -7,10 +7,12 @@ pub module
 // guard that needs a claim goes in a function that isn't generic. test/importer.sh checks that.
 must only panic explicitly
 
-import ./model { Model, PairId, StateId }
+import bytes { Anywhere, Bytes }
+import ./envelope
+import ./model { Model, PairId, SavedModel, StateId }
 import ./offers { Offers }
 import ./options as settings { max_reward }
-import ./planner { Planner, is_same }
+import ./planner { Planner, SavedPlanner, is_same }
 
 pub type Options = settings.Options
 
@@ -37,6 +39,9 @@ InvalidReward is Shown {
     "the reward {@reward} isn't between {-max_reward} and {max_reward}"
   }
 }
+
+// Why some bytes couldn't be restored.
+pub type RestoreError = envelope.RestoreError
 
 // State and Action are your own types. Each can be anything that can be a Map's key.
 pub type Learner<State: Key + Copy + Owned, Action: Key + Copy + Owned> {
@@ -372,6 +377,32 @@ pub fn Learner.options(self) -> Options { @planner.options }
 // Replaces the options, and keeps all that's been learned. This makes no updates. After a new
 // discount, tolerance or initial value, the estimates that are now off wait in the backlog.
 pub fn Learner.set_options(edit self, options: Options) { @planner.set_options(@model, options) }
+
+// A save's contents. A change to this, or to a type in it, needs a new version in envelope.stet.
+data SavedLearner is Bytes { model: SavedModel, planner: SavedPlanner, cut_short: List<StateId> }
+
+// Returns bytes from which `restore` can make this learner again. Your types each need a line such
+// as `Place is Bytes`. It only fails if one contains itself, and a value nests too deeply to be
+// read back.
+pub fn Learner.save<State: Bytes<Anywhere>, Action: Bytes<Anywhere>>(self) -> List<u8>
+    fails TooDeep {
+  envelope.wrap(bytes.encode(SavedLearner {
+    model: @model.save(),
+    planner: @planner.save(),
+    cut_short: @cut_short.keys(),
+  }))
+}
+
+// Returns a learner that answers every call exactly as the saved one would have.
+pub fn Learner.restore<State: Bytes<Anywhere>, Action: Bytes<Anywhere>>(
+  saved: [u8],
+) -> Learner<State, Action> fails RestoreError {
+  contents = bytes.try_decode<SavedLearner>(envelope.unwrap(saved)) else fail :damaged
+  model = Model<State, Action>.restore(contents.model)
+  planner = Planner.restore(contents.planner, model) else fail :damaged
+  if contents.cut_short.any(state => Int(state) >= model.state_count()) { fail :damaged }
+  Learner { model, planner, cut_short: Set.of(contents.cut_short) }
+}
 
 // The claims above are written in terms of these definitions.
 

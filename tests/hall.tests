@@ -1,9 +1,13 @@
 // A small world that several files of tests start from.
 
+import bytes { Bytes }
 import sweeping { Learner, Options }
 
 pub type Place = porch | hall | cellar | attic
+pub Place is Bytes
+
 pub type Move = red | green | blue | enter | dig
+pub Move is Bytes
 
 // In the hall, red has paid 1 and green 9. Entering from the porch has led there. Nothing has been
 // updated yet.
