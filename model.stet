@@ -5,6 +5,7 @@ part model_saving
 
 import bytes { Anywhere, Bytes }
 import ./envelope { RestoreError }
+import ./options { max_reward }
 
 // No Map's size is more than this.
 const max_ids = 1 << 56

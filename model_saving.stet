@@ -2,6 +2,10 @@
 
 part of model
 
+// Report number 2^63 panics, so a forged count mustn't be within reach of it. At a billion reports
+// a second, it takes 146 years to get to this, and as long again to get from here to there.
+const max_saved_steps = 1 << 62
+
 pub Tally is Bytes
 
 // The user's own values are encoded apart from the rest, so that a save that doesn't suit their
@@ -73,6 +77,7 @@ internal fn Model.restore<State: Bytes<Anywhere>, Action: Bytes<Anywhere>>(
 
 // Returns whether it keeps the rules that a Model does, which a forged save may not.
 fn SavedModel.is_consistent(self) -> Bool {
+  if @steps > max_saved_steps { return false }
   state_count = @predecessors.size
   if not @pairs.all(pair => pair.is_within(state_count, @steps)) { return false }
   found = find_predecessors(@pairs, state_count)
@@ -83,10 +88,12 @@ fn SavedModel.is_consistent(self) -> Bool {
   true
 }
 
+// Rounding adds no more to a total than the rewards themselves do, so that at most doubles it.
 fn SavedPair.is_within(self, state_count: Size, steps: Count) -> Bool {
   Int(@state) < state_count
     and @tally.arrivals.all((next, _) => Int(next) < state_count)
     and @tally.tries <= @tally.last_step <= steps
+    and @tally.total_reward.abs() <= 2.0 * max_reward * F64(@tally.tries)
 }
 
 // Returns the pairs that have led to each state, in order of their ids.

@@ -2,6 +2,10 @@
 
 part of planner
 
+// No real estimate comes near this, since the largest reward at the largest discount adds up to
+// 1e266. A forged one that's no larger can't make a replay overflow.
+const max_saved_estimate = 1e270
+
 // The states' values and the queue's priorities are left out, since they follow from the rest.
 pub type SavedPlanner {
   options: Options,
@@ -52,6 +56,7 @@ fn SavedPlanner.fits<State: Key + Copy + Owned, Action: Key + Copy + Owned>(
   }
 
   for at, estimate in @pairs {
+    if not estimate.is_in_range() { return false }
     pair = PairId(at)
     if model.is_tried(pair) {
       if @offers[model.state_of(pair).position(@offers.size)].is_unexplored() { return false }
@@ -61,6 +66,10 @@ fn SavedPlanner.fits<State: Key + Copy + Owned, Action: Key + Copy + Owned>(
   }
 
   @queued.all(pair => model.is_tried(pair))
+}
+
+fn PairEstimate.is_in_range(self) -> Bool {
+  @value.abs() <= max_saved_estimate and @pending_change.is_finite()
 }
 
 fn PairEstimate.is_initial(self, options: Options) -> Bool {

@@ -21,6 +21,10 @@ test "any mix of extreme numbers gives finite estimates" (seed: u32) {
     outcome: Outcome<Int> = if rng.chance(0.1) { :ended } else { :continued(rng.below(5)) }
     learner.observe(state, action, extreme(edit rng), outcome)
     expect learner.estimate(state, action) is some(value) and value.is_finite()
+
+    // None of them is taken for a forgery.
+    saved = learner.save()
+    expect Learner<Int, Bool>.restore(saved).save() == saved
   }
 }
 
