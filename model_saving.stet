@@ -57,31 +57,69 @@ internal fn Model.restore<State: Bytes<Anywhere>, Action: Bytes<Anywhere>>(
   keys = bytes.try_decode<List<State>>(saved.states) else fail :unreadable_states
   actions = bytes.try_decode<List<Action>>(saved.actions) else fail :unreadable_actions
   if Set.of(actions).size != actions.size { fail :merged_actions }
-  if keys.size != saved.predecessors.size or not saved.is_consistent() { fail :damaged }
+  if not saved.is_consistent() { fail :damaged }
+  states = restore_states(keys, saved.predecessors)
+  pairs = restore_pairs(saved.pairs, actions)
+  Model { states, pairs, steps: saved.steps }
+}
 
-  var states = Map<State, List<PairId>>()
-  states.reserve(keys.size)
-  for at, predecessors in take saved.predecessors {
-    if states.put(keys[at], predecessors) is not none { fail :merged_states }
+fn restore_states<State: Key + Copy + Owned>(
+  keys: [State],
+  take predecessors: List<List<PairId>>,
+) -> Map<State, List<PairId>> fails RestoreError {
+  claim if succeeds {
+    result.keys() == keys and result.values() == old predecessors
   }
 
+  if keys.size != predecessors.size { fail :damaged }
+  var states = Map<State, List<PairId>>()
+  states.reserve(keys.size)
+  for at, listed in take predecessors {
+    invariant states.keys() == keys[..at] and states.values() == (old predecessors)[..at]
+
+    if states.put(keys[at], listed) is not none { fail :merged_states }
+  }
+
+  states
+}
+
+fn restore_pairs<Action: Key + Copy + Owned>(
+  take saved: List<SavedPair>,
+  actions: [Action],
+) -> Map<(StateId, Action), Tally> fails RestoreError {
+  claim if succeeds { are_saved_as(result, old saved, actions) }
+
   var pairs = Map<(StateId, Action), Tally>()
-  pairs.reserve(saved.pairs.size)
-  for pair in take saved.pairs {
+  pairs.reserve(saved.size)
+  for at, pair in take saved {
+    invariant are_saved_as(pairs, (old saved)[..at], actions)
+
     action = actions.get(pair.action) else fail :damaged
     if pairs.put((pair.state, action), pair.tally) is not none { fail :damaged }
   }
 
-  Model { states, pairs, steps: saved.steps }
+  pairs
 }
 
 // Returns whether it keeps the rules that a Model does, which a forged save may not.
 fn SavedModel.is_consistent(self) -> Bool {
+  claim if result {
+    every pair in @pairs { pair.is_within(@predecessors.size, @steps) }
+  }
+
+  claim if result { are_predecessors(@predecessors, @pairs, @pairs.size) }
+
   if @steps > max_saved_steps { return false }
   state_count = @predecessors.size
   if not @pairs.all(pair => pair.is_within(state_count, @steps)) { return false }
   found = find_predecessors(@pairs, state_count)
   for at, listed in @predecessors {
+    invariant every done in 0..at {
+      every pair: PairId {
+        @predecessors[done].count_of(pair) == found[done].count_of(pair)
+      }
+    }
+
     if listed.sorted_by(pair => Int(pair)) != found[at] { return false }
   }
 
@@ -103,11 +141,58 @@ fn find_predecessors(pairs: [SavedPair], state_count: Size) -> List<List<PairId>
   }
 
   claim result.size == state_count
+  claim are_predecessors(result, pairs, pairs.size)
 
   var found = List.filled(state_count, List<PairId>())
   for at, pair in pairs {
-    for next, _ in pair.tally.arrivals { found[Int(next)].push(PairId(at)) }
+    invariant found.size == state_count and are_predecessors(found, pairs, at)
+
+    for next, _ in pair.tally.arrivals {
+      invariant found.size == state_count
+      invariant every state: StateId, other: PairId {
+        if Int(state) < found.size {
+          found[Int(state)].count_of(other) == Int(
+            (Int(other) < at or (Int(other) == at and not _rest.has(state)))
+              and pairs[Int(other)].tally.arrivals.has(state)
+          )
+        }
+      }
+
+      found[Int(next)].push(PairId(at))
+    }
   }
 
   found
+}
+
+// Each state's list has just those of the first few pairs that have led to it, each once.
+spec fn are_predecessors(lists: [List<PairId>], pairs: [SavedPair], count: Int) -> Bool {
+  every state: StateId, pair: PairId {
+    if Int(state) < lists.size {
+      lists[Int(state)].count_of(pair)
+        == Int(Int(pair) < min(count, pairs.size) and pairs[Int(pair)].tally.arrivals.has(state))
+    }
+  }
+}
+
+spec fn are_saved_as<Action: Key + Copy + Owned>(
+  pairs: Map<(StateId, Action), Tally>,
+  saved: [SavedPair],
+  actions: [Action],
+) -> Bool {
+  pairs.size == saved.size and every at, pair in saved {
+    pair.stands_for(pairs.key_at(at), pairs.value_at(at), actions)
+  }
+}
+
+spec fn SavedPair.stands_for<Action: Key + Copy + Owned>(
+  self,
+  key: (StateId, Action),
+  tally: Tally,
+  actions: [Action],
+) -> Bool {
+  @state == key.0
+    and @action < actions.size
+    and actions[@action] == key.1
+    and identical(@tally, tally)
 }

@@ -35,8 +35,9 @@ pub type Planner {
   queue: PairQueue,
 }
   claim @queue.is_valid()
-  // Estimates only change in the updates that the budget counts.
-  claim every method except [sweep, update, set_options] {
+  // Estimates only change in the updates that the budget counts, or with the initial value if
+  // they're untried.
+  claim every method except [sweep, update, set_options, reset_untried] {
     @keeps_estimates(old self, except: none)
   }
   claim every method except [notice, remember] { @keeps_offers(old self, except: none) }
@@ -131,18 +132,57 @@ internal fn Planner.set_options<State: Key + Copy + Owned, Action: Key + Copy + 
   model: Model<State, Action>,
   options: Options,
 ) {
-  before = replace(edit @options, options)
-  if options.calls_for_same_work(before) { return }
-
-  for at, edit pair in @pairs {
-    if not model.is_tried(PairId(at)) { pair.value = options.initial_value }
+  proved require @fits(model)
+  claim @fits(model) and identical(@options, options)
+  claim @keeps_tried_estimates(old self, model)
+  claim if options.calls_for_same_work(old @options) {
+    @differs_only_in_options(old self)
+  } else {
+    @has_fresh_changes(model, @pairs.size)
   }
 
+  before = replace(edit @options, options)
+  if options.calls_for_same_work(before) { return }
+  @reset_untried(model)
   @value_every_state()
+  @refresh_changes(model)
+}
 
-  // Adding a share of each state's change, as `revalue` does, would miss a new discount, and could
-  // leave rounding errors that only the old tolerance or initial value made negligible.
+// Gives each untried pair the initial value.
+fn Planner.reset_untried<State: Key + Copy + Owned, Action: Key + Copy + Owned>(
+  edit self,
+  model: Model<State, Action>,
+) {
+  proved require @pairs.size == model.pair_count()
+  claim @pairs.size == old @pairs.size and @has_reset_untried(old self, model, @pairs.size)
+
   for at in 0..@pairs.size {
+    invariant @pairs.size == old @pairs.size and @has_reset_untried(old self, model, at)
+
+    pair = PairId(at)
+    if not model.is_tried(pair) {
+      @pairs[pair.position(@pairs.size)] = PairEstimate { value: @options.initial_value }
+    }
+  }
+}
+
+// Works out how far an update would move each estimate. Adding a share of each state's change, as
+// `revalue` does, would miss a new discount, and keep the rounding errors of a huge initial value.
+fn Planner.refresh_changes<State: Key + Copy + Owned, Action: Key + Copy + Owned>(
+  edit self,
+  model: Model<State, Action>,
+) {
+  proved require @has_ids_of(model)
+  claim @has_ids_of(model) and @has_queued_work(except: none)
+  claim @has_fresh_changes(model, @pairs.size)
+
+  for at in 0..@pairs.size {
+    invariant @has_ids_of(model) and @has_fresh_changes(model, at)
+    invariant @keeps_estimates(old self, except: none) and @queue.has_all_of(old @queue)
+    invariant every done: PairId {
+      if Int(done) < at { @is_queued_if_due(done) }
+    }
+
     pair = PairId(at)
     if model.is_tried(pair) {
       @set_pending_change(pair, @replay(model.tally(pair), @estimate(pair)) - @estimate(pair))
@@ -322,9 +362,16 @@ fn Planner.revalue<State: Key + Copy + Owned, Action: Key + Copy + Owned>(
 
 // Sets each state's value from its offers, and passes nothing back.
 fn Planner.value_every_state(edit self) {
+  proved require @has_offered_pairs()
+  claim @states.size == old @states.size and @has_state_values(except: none)
+
   for at in 0..@states.size {
+    invariant @states.size == old @states.size and @keeps_offers(old self, except: none)
+    invariant every done in 0..at { @has_value(@states[done]) }
+
     if @states[at].offers.is_unexplored() {
       @states[at].value = @options.initial_value
+      @states[at].rounding = 0.0
     } else {
       @set_value(StateId(at))
     }
@@ -332,7 +379,7 @@ fn Planner.value_every_state(edit self) {
 }
 
 fn Planner.set_value(edit self, state: StateId) {
-  proved require Int(state) < @states.size
+  proved require Int(state) < @states.size and @has_offered_pairs()
 
   (value, rounding, worths) = @mean_of(@states[Int(state)].offers)
   edit estimate = @states[Int(state)]
@@ -377,8 +424,9 @@ fn Planner.best_of(self, list: [PairId]) -> F64 {
 }
 
 fn Planner.set_pending_change(edit self, pair: PairId, change: F64) {
-  proved require Int(pair) < @pairs.size and @has_queued_work(except: none)
-  claim @has_queued_work(except: none) and @queue.keeps_others(old @queue, pair)
+  proved require Int(pair) < @pairs.size
+  claim if (old self).has_queued_work(except: none) { @has_queued_work(except: none) }
+  claim @is_queued_if_due(pair) and @queue.keeps_others(old @queue, pair)
 
   @pairs[Int(pair)].pending_change = change
 

@@ -54,13 +54,17 @@ internal spec fn Planner.has_offers<State: Key + Copy + Owned, Action: Key + Cop
 // Each pair whose pending change is past the tolerance is queued, and no priority is out of date.
 internal spec fn Planner.has_queued_work(self, except: PairId?) -> Bool {
   every pair: PairId {
-    if pair != except and Int(pair) < @pairs.size {
-      size = @pairs[Int(pair)].pending_change.abs()
-      if @queue.rank_of(pair) is some(rank) {
-        rank == size.ordered_bits()
-      } else {
-        not (size > @options.tolerance)
-      }
+    if pair != except { @is_queued_if_due(pair) }
+  }
+}
+
+spec fn Planner.is_queued_if_due(self, pair: PairId) -> Bool {
+  if Int(pair) < @pairs.size {
+    size = @pairs[Int(pair)].pending_change.abs()
+    if @queue.rank_of(pair) is some(rank) {
+      rank == size.ordered_bits()
+    } else {
+      not (size > @options.tolerance)
     }
   }
 }
@@ -68,14 +72,24 @@ internal spec fn Planner.has_queued_work(self, except: PairId?) -> Bool {
 // Each state is worth the mean of its lists, or the initial value if it's unexplored.
 internal spec fn Planner.has_state_values(self, except: StateId?) -> Bool {
   every id: StateId {
-    if id != except and Int(id) < @states.size {
-      state = @states[Int(id)]
-      if state.offers.is_unexplored() {
-        identical(state.value, @options.initial_value) and state.rounding == 0.0
-      } else {
-        @are_worth(state.offers, state.worths)
-          and is_mean(state.offers, state.worths, state.value, state.rounding)
-      }
+    if id != except and Int(id) < @states.size { @has_value(@states[Int(id)]) }
+  }
+}
+
+spec fn Planner.has_value(self, state: StateEstimate) -> Bool {
+  if state.offers.is_unexplored() {
+    identical(state.value, @options.initial_value) and state.rounding == 0.0
+  } else {
+    @are_worth(state.offers, state.worths)
+      and is_mean(state.offers, state.worths, state.value, state.rounding)
+  }
+}
+
+// Each pair on offer has an estimate.
+spec fn Planner.has_offered_pairs(self) -> Bool {
+  every state: StateId, pair: PairId {
+    if Int(state) < @states.size and @states[Int(state)].offers.has(pair) {
+      Int(pair) < @pairs.size
     }
   }
 }
@@ -183,15 +197,21 @@ spec fn Planner.pending_after<State: Key + Copy + Owned, Action: Key + Copy + Ow
   pending + @options.discount * (F64(tally.arrivals[state]) / F64(tally.tries)) * change
 }
 
-// An update takes an estimate to its target, or to within a rounding error of it. Every try counts
-// toward the mean, but only those that arrived somewhere have a future.
+// An update takes an estimate to its target, or to within a rounding error of it.
 internal spec fn Planner.may_update_to(self, tally: Tally, before: F64, after: F64) -> Bool {
+  (target, rounding) = @target_of(tally)
+  identical(after, target) or identical(after, before.clamp(target - rounding, target + rounding))
+}
+
+// A pair's target, and a bound on its rounding. Every try counts toward the mean, but only those
+// that arrived somewhere have a future.
+spec fn Planner.target_of(self, tally: Tally) -> (F64, F64) {
   (future, future_size, future_rounding) = @future_of(tally, tally.arrivals.size)
   target = (tally.total_reward + @options.discount * future) / F64(tally.tries)
   size = (tally.total_reward.abs() + @options.discount * future_size) / F64(tally.tries)
   rounding = (F64(tally.arrivals.size) + 4.0) * F64.epsilon() * (size + F64.smallest_normal())
     + @options.discount * future_rounding / F64(tally.tries)
-  identical(after, target) or identical(after, before.clamp(target - rounding, target + rounding))
+  (target, rounding)
 }
 
 // The total value of the arrivals at the first few of the states that a pair has led to, with its
@@ -235,4 +255,67 @@ spec fn Planner.gives_endings_no_future<State: Key + Copy + Owned, Action: Key +
           or identical(now.value, was.value))
     }
   }
+}
+
+internal spec fn Planner.differs_only_in_options(self, other: Planner) -> Bool {
+  identical(@pairs, other.pairs)
+    and identical(@states, other.states)
+    and identical(@queue, other.queue)
+}
+
+internal spec fn Planner.keeps_waiting_work(self, before: Planner) -> Bool {
+  @queue.has_all_of(before.queue)
+}
+
+spec fn Planner.keeps_tried_estimates<State: Key + Copy + Owned, Action: Key + Copy + Owned>(
+  self,
+  before: Planner,
+  model: Model<State, Action>,
+) -> Bool {
+  @pairs.size == before.pairs.size and every pair: PairId {
+    if Int(pair) < @pairs.size and model.is_tried(pair) {
+      identical(@pairs[Int(pair)].value, before.pairs[Int(pair)].value)
+    }
+  }
+}
+
+// Those of the first few pairs that are untried have the initial value, and no other has changed.
+spec fn Planner.has_reset_untried<State: Key + Copy + Owned, Action: Key + Copy + Owned>(
+  self,
+  before: Planner,
+  model: Model<State, Action>,
+  count: Int,
+) -> Bool {
+  every pair: PairId {
+    if Int(pair) < min(@pairs.size, before.pairs.size) {
+      if Int(pair) < count and not model.is_tried(pair) {
+        identical(@pairs[Int(pair)], PairEstimate { value: @options.initial_value })
+      } else {
+        identical(@pairs[Int(pair)], before.pairs[Int(pair)])
+      }
+    }
+  }
+}
+
+// For those of the first few pairs that are tried, the pending change is how far an update would
+// move the estimate.
+internal spec fn Planner.has_fresh_changes<State: Key + Copy + Owned, Action: Key + Copy + Owned>(
+  self,
+  model: Model<State, Action>,
+  count: Int,
+) -> Bool {
+  every pair: PairId {
+    if Int(pair) < min(count, @pairs.size) and model.is_tried(pair) {
+      @is_fresh(model.tally(pair), @pairs[Int(pair)])
+    }
+  }
+}
+
+spec fn Planner.is_fresh(self, tally: Tally, pair: PairEstimate) -> Bool {
+  (target, rounding) = @target_of(tally)
+  identical(pair.pending_change, target - pair.value)
+    or identical(
+      pair.pending_change,
+      pair.value.clamp(target - rounding, target + rounding) - pair.value,
+    )
 }

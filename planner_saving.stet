@@ -32,12 +32,17 @@ internal fn Planner.restore<State: Key + Copy + Owned, Action: Key + Copy + Owne
   take saved: SavedPlanner,
   model: Model<State, Action>,
 ) -> Planner? {
+  claim if result is some(restored) { restored.fits(model) }
+
   if not saved.fits(model) { return none }
   queue = try restore_queue(saved.queued, saved.pairs, saved.options.tolerance)
 
   var states = List<StateEstimate>()
   states.reserve(saved.offers.size)
-  for offers in take saved.offers {
+  for at, offers in take saved.offers {
+    invariant states.size == at
+    invariant every done, state in states { identical(state.offers, (old saved).offers[done]) }
+
     states.push(StateEstimate { value: saved.options.initial_value, offers })
   }
 
@@ -50,22 +55,42 @@ fn SavedPlanner.fits<State: Key + Copy + Owned, Action: Key + Copy + Owned>(
   self,
   model: Model<State, Action>,
 ) -> Bool {
+  claim if result {
+    @pairs.size == model.pair_count()
+      and @offers.size == model.state_count()
+      and (every pair in @queued { model.is_tried(pair) })
+      and (every pair: PairId {
+        if Int(pair) < @pairs.size { @fits_pair(model, pair) }
+      })
+      and every state: StateId, pair: PairId {
+        if Int(state) < @offers.size and @offers[Int(state)].has(pair) { model.is_in(pair, state) }
+      }
+  }
+
   if @pairs.size != model.pair_count() or @offers.size != model.state_count() { return false }
   for at, offers in @offers {
     if not offers.all(pair => model.is_in(pair, StateId(at))) { return false }
   }
 
-  for at, estimate in @pairs {
-    if not estimate.is_in_range() { return false }
-    pair = PairId(at)
-    if model.is_tried(pair) {
-      if @offers[model.state_of(pair).position(@offers.size)].is_unexplored() { return false }
-    } else if not estimate.is_initial(@options) {
-      return false
-    }
+  for at in 0..@pairs.size {
+    if not @fits_pair(model, PairId(at)) { return false }
   }
 
   @queued.all(pair => model.is_tried(pair))
+}
+
+fn SavedPlanner.fits_pair<State: Key + Copy + Owned, Action: Key + Copy + Owned>(
+  self,
+  model: Model<State, Action>,
+  pair: PairId,
+) -> Bool {
+  proved require Int(pair) < @pairs.size
+  proved require @pairs.size == model.pair_count() and @offers.size == model.state_count()
+
+  estimate = @pairs[pair.position(@pairs.size)]
+  if not model.is_tried(pair) { return estimate.is_initial(@options) }
+  offers = @offers[model.state_of(pair).position(@offers.size)]
+  estimate.is_in_range() and not offers.is_unexplored()
 }
 
 fn PairEstimate.is_in_range(self) -> Bool {
@@ -79,12 +104,36 @@ fn PairEstimate.is_initial(self, options: Options) -> Bool {
 // Returns none if a pending change is past the tolerance, and isn't queued.
 fn restore_queue(queued: [PairId], pairs: [PairEstimate], tolerance: F64) -> PairQueue? {
   proved require every pair in queued { Int(pair) < pairs.size }
+  claim if result is some(restored) {
+    restored.is_valid() and has_just(restored, queued, pairs) and every pair: PairId {
+      if Int(pair) < pairs.size and pairs[Int(pair)].pending_change.abs() > tolerance {
+        queued.has(pair)
+      }
+    }
+  }
 
   var queue = PairQueue.new()
-  for pair in queued { queue.set(pair, pairs[Int(pair)].pending_change.abs()) }
+  for done, pair in queued {
+    invariant queue.is_valid() and has_just(queue, queued[..done], pairs)
+
+    queue.set(pair, pairs[Int(pair)].pending_change.abs())
+  }
+
   for at, estimate in pairs {
     if estimate.pending_change.abs() > tolerance and not queue.has(PairId(at)) { return none }
   }
 
   queue
+}
+
+// The queue has these pairs and no others, each by the size of its pending change.
+spec fn has_just(queue: PairQueue, queued: [PairId], pairs: [PairEstimate]) -> Bool {
+  every pair: PairId {
+    if queued.has(pair) {
+      Int(pair) < pairs.size
+        and queue.rank_of(pair) == pairs[Int(pair)].pending_change.abs().ordered_bits()
+    } else {
+      queue.rank_of(pair) is none
+    }
+  }
 }

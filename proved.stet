@@ -22,12 +22,24 @@ pub fn every_call_returns(
   _ = (learner.best_known(state, allowed), learner.estimate(state, action), learner.backlog())
   _ = (learner.steps(), learner.tries(state, action))
   _ = (learner.endings(state, action), learner.arrivals(state, action, next))
+  _ = (learner.options(), learner.reported())
 
   // Each call that edits starts from a copy, so that none can rely on the one before it.
-  var asked = copy learner, told = copy learner
+  var asked = copy learner, told = copy learner, tuned = copy learner
+  tuned.set_options(options)
   _ = asked.recommend(state, allowed)
   _ = told.observe(state, action, reward, outcome) catch _ { 0 }
   learner.plan(options.budget)
+}
+
+// No bytes make restoring panic or hang, and nor does saving. The law above then covers whatever
+// learner was restored.
+pub fn saving_and_restoring_return(learner: Learner<Int, Int>, any_bytes: [u8]) {
+  claim never panics
+  claim terminates
+
+  _ = learner.save() catch _ { [] }
+  _ = Learner<Int, Int>.restore(any_bytes) catch _ { return }
 }
 
 // Being cut short teaches a learner exactly what going on would have, and an empty list after it

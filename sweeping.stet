@@ -376,7 +376,28 @@ pub fn Learner.options(self) -> Options { @planner.options }
 
 // Replaces the options, and keeps all that's been learned. This makes no updates. After a new
 // discount, tolerance or initial value, the estimates that are now off wait in the backlog.
-pub fn Learner.set_options(edit self, options: Options) { @planner.set_options(@model, options) }
+pub fn Learner.set_options(edit self, options: Options) {
+  claim identical(@options(), options)
+  claim Planner.update never called
+
+  // Nothing that it has learned changes, and no waiting work is dropped.
+  claim identical(@model, old @model) and identical(@cut_short, old @cut_short)
+  claim every s: State, a: Action { identical(@estimate(s, a), (old self).estimate(s, a)) }
+  claim @planner.keeps_offers(old @planner, except: none)
+    and @planner.keeps_waiting_work(old @planner)
+
+  // A new budget or exploration changes nothing else.
+  spec before = (old self).options()
+  claim if options.discount == before.discount
+      and options.tolerance == before.tolerance
+      and identical(options.initial_value, before.initial_value) {
+    @planner.differs_only_in_options(old @planner)
+  } else {
+    @planner.has_fresh_changes(@model, @model.pair_count())
+  }
+
+  @planner.set_options(@model, options)
+}
 
 // A save's contents. A change to this, or to a type in it, needs a new version in envelope.stet.
 data SavedLearner is Bytes { model: SavedModel, planner: SavedPlanner, cut_short: List<StateId> }
