@@ -39,6 +39,8 @@ RestoreError is Shown {
 }
 
 internal fn wrap(contents: [u8]) -> List<u8> {
+  claim wraps(result, contents)
+
   var saved = concat([signature, [version], contents])
   saved.put_le32(crc.crc32(0, saved))
   saved
@@ -46,9 +48,38 @@ internal fn wrap(contents: [u8]) -> List<u8> {
 
 // Returns a save's contents.
 internal fn unwrap(saved: [u8]) -> [u8] fails RestoreError {
+  claim if succeeds { wraps(saved, result) }
+  claim every contents: List<u8> {
+    if wraps(saved, contents) { succeeds and result == contents }
+  }
+
   if not saved.starts_with(signature) { fail :not_a_save }
   end = saved.size - checksum_size
   if end <= signature.size or saved.le32(end) != crc.crc32(0, saved[..end]) { fail :damaged }
   if saved[signature.size] != version { fail :unknown_version(saved[signature.size]) }
   saved[signature.size + 1..end]
+}
+
+internal spec fn wraps(saved: [u8], contents: [u8]) -> Bool {
+  has_checksum(saved) and saved[..saved.size - checksum_size] == signature + [version] + contents
+}
+
+internal spec fn has_checksum(saved: [u8]) -> Bool {
+  end = saved.size - checksum_size
+  end >= 0 and saved[end..] == crc.crc32_of(0, saved[..end]).le_bytes()
+}
+
+// No save is one changed byte away from another.
+pub proof fn a_changed_byte_is_caught(saved: [u8], at: Int, byte: u8) {
+  require has_checksum(saved) and 0 <= at < saved.size and byte != saved[at]
+  claim not has_checksum(saved.with_item_at(at, byte))
+
+  end = saved.size - checksum_size
+  changed = saved.with_item_at(at, byte)
+  if at < end {
+    crc.crc32_shows_change(0, saved[..end], at, byte)
+    prove changed[..end] == saved[..end].with_item_at(at, byte) and changed[end..] == saved[end..]
+  } else {
+    prove changed[..end] == saved[..end] and changed[end..][at - end] != saved[end..][at - end]
+  }
 }

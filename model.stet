@@ -99,17 +99,67 @@ internal fn Model.arrivals(self, state: State, action: Action, next: State) -> I
 
 // Returns each state that has a tried pair, with those pairs' actions, all in order of their ids.
 internal fn Model.reported(self) -> List<(State, List<Action>)> {
-  var actions = List.filled(@states.size, List<Action>())
-  for (state, action), tally in @pairs {
-    if tally.tries > 0 { actions[state.position(actions.size)].push(action) }
-  }
+  claim @is_reported_in(result)
 
+  actions = @tried_actions()
   var found = List<(State, List<Action>)>()
   for at in 0..@states.size {
+    invariant every entry in found {
+      @states.position(entry.0) is some(id)
+        and id < at
+        and entry.1 == actions[id]
+        and not entry.1.is_empty()
+    }
+
+    invariant every done in 0..at {
+      actions[done].is_empty() or any entry in found { entry.0 == @states.key_at(done) }
+    }
+
     if not actions[at].is_empty() { found.push((@states.key_at(at), actions[at])) }
   }
 
   found
+}
+
+// Returns the actions that have been tried in each state, by its id.
+fn Model.tried_actions(self) -> List<List<Action>> {
+  claim result.size == @states.size
+  claim @lists_tried(result, @pairs.size)
+
+  var actions = List.filled(@states.size, List<Action>())
+  for at in 0..@pairs.size {
+    invariant actions.size == @states.size and @lists_tried(actions, at)
+
+    (state, action) = @pairs.key_at(at)
+    if @pairs.value_at(at).tries > 0 { actions[state.position(actions.size)].push(action) }
+  }
+
+  actions
+}
+
+// Each state's list has the actions of those of the first few pairs that have been tried there.
+spec fn Model.lists_tried(self, lists: [List<Action>], count: Int) -> Bool {
+  every state: StateId, action: Action {
+    if Int(state) < lists.size {
+      lists[Int(state)].has(action)
+        == (@pairs.position((state, action)) is some(at)
+          and at < count
+          and @pairs.value_at(at).tries > 0)
+    }
+  }
+}
+
+// The listing has each action that's been tried, under its state, and nothing else.
+internal spec fn Model.is_reported_in(self, listing: [(State, List<Action>)]) -> Bool {
+  (every entry in listing {
+    not entry.1.is_empty()
+      and every action: Action { entry.1.has(action) == (@tries(entry.0, action) > 0) }
+  })
+    and every state: State, action: Action {
+      if @tries(state, action) > 0 {
+        any entry in listing { entry.0 == state }
+      }
+    }
 }
 
 internal spec fn Model.total_reward(self, state: State, action: Action) -> F64 {

@@ -29,9 +29,17 @@ data SavedPair { state: StateId, action: Size, tally: Tally }
 
 internal fn Model.save<State: Bytes<Anywhere>, Action: Bytes<Anywhere>>(self) -> SavedModel
     fails TooDeep {
+  claim if succeeds { result.holds(self) }
+
   var actions = Map<Action, Size>(), pairs = List<SavedPair>()
   pairs.reserve(@pairs.size)
   for (state, action), tally in @pairs {
+    invariant every at in 0..actions.size { actions.value_at(at) == at }
+    invariant pairs.size == @pairs.size - _rest.size()
+    invariant every at, pair in pairs {
+      pair.stands_for(@pairs.key_at(at), @pairs.value_at(at), actions.keys())
+    }
+
     pairs.push(SavedPair { state, action: actions.get_or_insert(action, actions.size), tally })
   }
 
@@ -54,6 +62,12 @@ fn encode_all<T: Bytes<Anywhere>>(values: List<T>) -> List<u8> fails TooDeep {
 internal fn Model.restore<State: Bytes<Anywhere>, Action: Bytes<Anywhere>>(
   take saved: SavedModel,
 ) -> Model<State, Action> fails RestoreError {
+  claim every original: Model<State, Action> {
+    if succeeds and reads_back<State, Action>() and (old saved).holds(original) {
+      result.has_entries_of(original)
+    }
+  }
+
   keys = bytes.try_decode<List<State>>(saved.states) else fail :unreadable_states
   actions = bytes.try_decode<List<Action>>(saved.actions) else fail :unreadable_actions
   if Set.of(actions).size != actions.size { fail :merged_actions }
@@ -175,6 +189,43 @@ spec fn are_predecessors(lists: [List<PairId>], pairs: [SavedPair], count: Int) 
   }
 }
 
+// They have the same ids, tallies and predecessors, and could only differ in their hash tables.
+internal spec fn Model.has_entries_of(self, other: Model<State, Action>) -> Bool {
+  @steps == other.steps
+    and @states.keys() == other.states.keys()
+    and @states.values() == other.states.values()
+    and @pairs.size == other.pairs.size
+    and every at in 0..@pairs.size {
+      @pairs.key_at(at) == other.pairs.key_at(at)
+        and @pairs.value_at(at).has_entries_of(other.pairs.value_at(at))
+    }
+}
+
+spec fn Tally.has_entries_of(self, other: Tally) -> Bool {
+  (@tries, @endings, @last_step) == (other.tries, other.endings, other.last_step)
+    and identical(@total_reward, other.total_reward)
+    and @arrivals.entry_list() == other.arrivals.entry_list()
+}
+
+// Nothing is lost in writing these types, as it would be if they skipped a field.
+internal spec fn reads_back<State: Bytes<Anywhere>, Action: Bytes<Anywhere>>() -> Bool {
+  bytes.is_lossless<List<State>>() and bytes.is_lossless<List<Action>>()
+}
+
+internal spec fn SavedModel.holds<State: Key + Copy + Owned + Bytes<Anywhere>, Action: Key + Copy + Owned + Bytes<Anywhere>>(
+  self,
+  model: Model<State, Action>,
+) -> Bool {
+  if reads_back<State, Action>() {
+    @steps == model.steps
+      and @predecessors == model.states.values()
+      and bytes.spells(@states, model.states.keys())
+      and any actions: List<Action> {
+        bytes.spells(@actions, actions) and are_saved_as(model.pairs, @pairs, actions)
+      }
+  }
+}
+
 spec fn are_saved_as<Action: Key + Copy + Owned>(
   pairs: Map<(StateId, Action), Tally>,
   saved: [SavedPair],
@@ -194,5 +245,5 @@ spec fn SavedPair.stands_for<Action: Key + Copy + Owned>(
   @state == key.0
     and @action < actions.size
     and actions[@action] == key.1
-    and identical(@tally, tally)
+    and @tally.has_entries_of(tally)
 }

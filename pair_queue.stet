@@ -25,7 +25,12 @@ internal fn PairQueue.has(self, pair: PairId) -> Bool { @positions.get(Int(pair)
 
 // Returns the queued pairs. No entry outranks its parent, so setting them in this order builds the
 // same heap again, which breaks ties in the same way.
-internal fn PairQueue.pairs(self) -> List<PairId> { @heap.map(entry => entry.pair) }
+internal fn PairQueue.pairs(self) -> List<PairId> {
+  proved require @is_valid()
+  claim every pair: PairId { result.has(pair) == (@rank_of(pair) is not none) }
+
+  @heap.map(entry => entry.pair)
+}
 
 // Queues a pair, or changes its priority if it's already queued.
 internal fn PairQueue.set(edit self, pair: PairId, priority: F64) {

@@ -19,6 +19,8 @@ pub SavedPlanner is Bytes
 pub PairEstimate is Bytes
 
 internal fn Planner.save(self) -> SavedPlanner {
+  claim result.holds(self)
+
   SavedPlanner {
     options: @options,
     pairs: @pairs,
@@ -32,7 +34,7 @@ internal fn Planner.restore<State: Key + Copy + Owned, Action: Key + Copy + Owne
   take saved: SavedPlanner,
   model: Model<State, Action>,
 ) -> Planner? {
-  claim if result is some(restored) { restored.fits(model) }
+  claim if result is some(restored) { restored.fits(model) and (old saved).holds(restored) }
 
   if not saved.fits(model) { return none }
   queue = try restore_queue(saved.queued, saved.pairs, saved.options.tolerance)
@@ -124,6 +126,25 @@ fn restore_queue(queued: [PairId], pairs: [PairEstimate], tolerance: F64) -> Pai
   }
 
   queue
+}
+
+internal spec fn SavedPlanner.holds(self, planner: Planner) -> Bool {
+  identical(@options, planner.options)
+    and identical(@pairs, planner.pairs)
+    and @offers.size == planner.states.size
+    and (every at, offers in @offers { identical(offers, planner.states[at].offers) })
+    and every pair: PairId {
+      @queued.has(pair) == (planner.queue.rank_of(pair) is not none)
+    }
+}
+
+// They have the same options, estimates, pending changes, lists and waiting work.
+internal spec fn Planner.remembers_the_same(self, other: Planner) -> Bool {
+  identical(@options, other.options)
+    and identical(@pairs, other.pairs)
+    and (every state: StateId { identical(@offers(state), other.offers(state)) })
+    and @queue.has_all_of(other.queue)
+    and other.queue.has_all_of(@queue)
 }
 
 // The queue has these pairs and no others, each by the size of its pending change.

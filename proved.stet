@@ -1,5 +1,6 @@
 // Laws about several calls. This file is only here for its proofs.
 
+import ./envelope
 import ./model
 import ./sweeping { Learner, Options, Outcome, Reward }
 
@@ -40,6 +41,25 @@ pub fn saving_and_restoring_return(learner: Learner<Int, Int>, any_bytes: [u8]) 
 
   _ = learner.save() catch _ { [] }
   _ = Learner<Int, Int>.restore(any_bytes) catch _ { return }
+}
+
+// A restored learner remembers all that the original did.
+pub fn restoring_loses_nothing(learner: Learner<Int, Int>) -> Learner<Int, Int> {
+  claim if succeeds { result.remembers_the_same(learner) }
+
+  Learner<Int, Int>.restore(learner.save())
+}
+
+// A save with any one byte changed is refused.
+pub fn a_changed_byte_is_refused(learner: Learner<Int, Int>, at: Size, byte: u8) -> Bool {
+  claim result
+
+  var saved = learner.save() catch _ { return true }
+  if at >= saved.size or saved[at] == byte { return true }
+  proof envelope.a_changed_byte_is_caught(saved, at, byte)
+  saved[at] = byte
+  _ = Learner<Int, Int>.restore(saved) catch _ { return true }
+  false
 }
 
 // Being cut short teaches a learner exactly what going on would have, and an empty list after it

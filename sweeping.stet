@@ -9,7 +9,7 @@ must only panic explicitly
 
 import bytes { Anywhere, Bytes }
 import ./envelope
-import ./model { Model, PairId, SavedModel, StateId }
+import ./model { Model, PairId, SavedModel, StateId, reads_back }
 import ./offers { Offers }
 import ./options as settings { max_reward }
 import ./planner { Planner, SavedPlanner, is_same }
@@ -370,7 +370,11 @@ pub fn Learner.arrivals(self, state: State, action: Action, next: State) -> Int 
 
 // Returns each state in which you've reported an action, with the actions that you've reported
 // there. Both are in the order that they first came up, in `recommend` or an accepted report.
-pub fn Learner.reported(self) -> List<(State, List<Action>)> { @model.reported() }
+pub fn Learner.reported(self) -> List<(State, List<Action>)> {
+  claim @model.is_reported_in(result)
+
+  @model.reported()
+}
 
 pub fn Learner.options(self) -> Options { @planner.options }
 
@@ -407,18 +411,38 @@ data SavedLearner is Bytes { model: SavedModel, planner: SavedPlanner, cut_short
 // read back.
 pub fn Learner.save<State: Bytes<Anywhere>, Action: Bytes<Anywhere>>(self) -> List<u8>
     fails TooDeep {
-  envelope.wrap(bytes.encode(SavedLearner {
+  claim if succeeds { envelope.has_checksum(result) and @is_saved_in(result) }
+
+  contents = SavedLearner {
     model: @model.save(),
     planner: @planner.save(),
     cut_short: @cut_short.keys(),
-  }))
+  }
+
+  encoded = bytes.encode(contents)
+  prove bytes.spells(encoded, contents)
+  prove @is_held_by(contents)
+  envelope.wrap(encoded)
 }
 
 // Returns a learner that answers every call exactly as the saved one would have.
 pub fn Learner.restore<State: Bytes<Anywhere>, Action: Bytes<Anywhere>>(
   saved: [u8],
 ) -> Learner<State, Action> fails RestoreError {
+  claim if succeeds { envelope.has_checksum(saved) }
+  claim every original: Learner<State, Action> {
+    if succeeds and reads_back<State, Action>() and original.is_saved_in(saved) {
+      result.remembers_the_same(original)
+    }
+  }
+
+  claim Planner.update never called
+
   contents = bytes.try_decode<SavedLearner>(envelope.unwrap(saved)) else fail :damaged
+  prove every original: Learner<State, Action> {
+    if original.is_saved_in(saved) { original.is_held_by(contents) }
+  }
+
   model = Model<State, Action>.restore(contents.model)
   planner = Planner.restore(contents.planner, model) else fail :damaged
   if contents.cut_short.any(state => Int(state) >= model.state_count()) { fail :damaged }
@@ -493,4 +517,29 @@ spec fn Learner.has_remembered(
 // They can only differ in where an empty list would be ignored.
 internal spec fn Learner.has_learned_the_same(self, other: Learner<State, Action>) -> Bool {
   identical(@model, other.model) and identical(@planner, other.planner)
+}
+
+// They have the same options, counts, waits, estimates, lists, time limits and waiting work.
+internal spec fn Learner.remembers_the_same(self, other: Learner<State, Action>) -> Bool {
+  @model.has_entries_of(other.model)
+    and @planner.remembers_the_same(other.planner)
+    and @cut_short == other.cut_short
+}
+
+spec fn Learner.is_saved_in<State: Bytes<Anywhere>, Action: Bytes<Anywhere>>(
+  self,
+  saved: [u8],
+) -> Bool {
+  any encoded: List<u8>, contents: SavedLearner {
+    envelope.wraps(saved, encoded) and bytes.spells(encoded, contents) and @is_held_by(contents)
+  }
+}
+
+spec fn Learner.is_held_by<State: Bytes<Anywhere>, Action: Bytes<Anywhere>>(
+  self,
+  contents: SavedLearner,
+) -> Bool {
+  contents.model.holds(@model)
+    and contents.planner.holds(@planner)
+    and contents.cut_short == @cut_short.keys()
 }
