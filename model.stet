@@ -3,7 +3,7 @@
 
 part model_saving
 
-import bytes { Anywhere, Bytes }
+import bytes { Bytes }
 import ./envelope { RestoreError }
 import ./options { max_reward }
 

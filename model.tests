@@ -12,14 +12,16 @@ fn small_model() -> Model<Text, Text> {
 
 test "a restored model has the same ids, tallies and order of predecessors" {
   model = small_model()
-  restored = Model<Text, Text>.restore(model.save())
+  (keys, saved) = model.save()
+  restored = Model.restore(keys, saved)
   expect restored.states.entry_list() == model.states.entry_list()
   expect restored.pairs.entry_list() == model.pairs.entry_list()
   expect restored.steps == 3
 }
 
 test "a saved model that contradicts itself is refused" {
-  var saved = small_model().save()
+  (keys, sound) = small_model().save()
+  var saved = sound
   match each(0..=11) {
     0 => saved.predecessors.push([])
     1 => saved.predecessors[0].push(PairId(0))
@@ -35,5 +37,5 @@ test "a saved model that contradicts itself is refused" {
     else => saved.steps = 2
   }
 
-  expect Model<Text, Text>.restore(saved) fails :damaged
+  expect Model.restore(keys, saved) fails :damaged
 }

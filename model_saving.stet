@@ -8,14 +8,15 @@ const max_saved_steps = 1 << 62
 
 pub Tally is Bytes
 
-// The user's own values are encoded apart from the rest, so that a save that doesn't suit their
-// types can be told from a damaged one.
+// The user's own values, which a SavedModel refers to by position.
+pub data Keys<State: Owned, Action: Owned> {
+  states: List<State>,
+  // This has each action just once, so two that come to read alike are noticed even if no state has
+  // both.
+  actions: List<Action>,
+}
+
 pub type SavedModel {
-  // The bytes of a list of the states, by id.
-  states: List<u8>,
-  // The bytes of a list of the actions. It has each just once, so two that come to read alike are
-  // noticed even if no state has both.
-  actions: List<u8>,
   pairs: List<SavedPair>,
   // The tallies don't give these lists' order, which decides how ties are queued.
   predecessors: List<List<PairId>>,
@@ -24,12 +25,10 @@ pub type SavedModel {
 
 pub SavedModel is Bytes
 
-// The action is a position in the list of actions.
 data SavedPair { state: StateId, action: Size, tally: Tally }
 
-internal fn Model.save<State: Bytes<Anywhere>, Action: Bytes<Anywhere>>(self) -> SavedModel
-    fails TooDeep {
-  claim if succeeds { result.holds(self) }
+internal fn Model.save(self) -> (Keys<State, Action>, SavedModel) {
+  claim @is_saved_as(result.0, result.1)
 
   var actions = Map<Action, Size>(), pairs = List<SavedPair>()
   pairs.reserve(@pairs.size)
@@ -43,37 +42,18 @@ internal fn Model.save<State: Bytes<Anywhere>, Action: Bytes<Anywhere>>(self) ->
     pairs.push(SavedPair { state, action: actions.get_or_insert(action, actions.size), tally })
   }
 
-  SavedModel {
-    states: encode_all(@states.keys()),
-    actions: encode_all(actions.keys()),
-    pairs,
-    predecessors: @states.values(),
-    steps: @steps,
-  }
+  keys = Keys { states: @states.keys(), actions: actions.keys() }
+  (keys, SavedModel { pairs, predecessors: @states.values(), steps: @steps })
 }
 
-// Unlike `bytes.encode`, this accepts a type that contains itself.
-fn encode_all<T: Bytes<Anywhere>>(values: List<T>) -> List<u8> fails TooDeep {
-  var encoded = List<u8>()
-  bytes.encode_deep_to(values, edit encoded)
-  encoded
-}
+internal fn Model.restore(keys: Keys<State, Action>, take saved: SavedModel) -> Model<State, Action>
+    fails RestoreError {
+  claim if succeeds { result.is_saved_as(keys, old saved) }
 
-internal fn Model.restore<State: Bytes<Anywhere>, Action: Bytes<Anywhere>>(
-  take saved: SavedModel,
-) -> Model<State, Action> fails RestoreError {
-  claim every original: Model<State, Action> {
-    if succeeds and reads_back<State, Action>() and (old saved).holds(original) {
-      result.has_entries_of(original)
-    }
-  }
-
-  keys = bytes.try_decode<List<State>>(saved.states) else fail :unreadable_states
-  actions = bytes.try_decode<List<Action>>(saved.actions) else fail :unreadable_actions
-  if Set.of(actions).size != actions.size { fail :merged_actions }
+  if Set.of(keys.actions).size != keys.actions.size { fail :merged_actions }
   if not saved.is_consistent() { fail :damaged }
-  states = restore_states(keys, saved.predecessors)
-  pairs = restore_pairs(saved.pairs, actions)
+  states = restore_states(keys.states, saved.predecessors)
+  pairs = restore_pairs(saved.pairs, keys.actions)
   Model { states, pairs, steps: saved.steps }
 }
 
@@ -207,23 +187,11 @@ spec fn Tally.has_entries_of(self, other: Tally) -> Bool {
     and @arrivals.entry_list() == other.arrivals.entry_list()
 }
 
-// Nothing is lost in writing these types, as it would be if they skipped a field.
-internal spec fn reads_back<State: Bytes<Anywhere>, Action: Bytes<Anywhere>>() -> Bool {
-  bytes.is_lossless<List<State>>() and bytes.is_lossless<List<Action>>()
-}
-
-internal spec fn SavedModel.holds<State: Key + Copy + Owned + Bytes<Anywhere>, Action: Key + Copy + Owned + Bytes<Anywhere>>(
-  self,
-  model: Model<State, Action>,
-) -> Bool {
-  if reads_back<State, Action>() {
-    @steps == model.steps
-      and @predecessors == model.states.values()
-      and bytes.spells(@states, model.states.keys())
-      and any actions: List<Action> {
-        bytes.spells(@actions, actions) and are_saved_as(model.pairs, @pairs, actions)
-      }
-  }
+internal spec fn Model.is_saved_as(self, keys: Keys<State, Action>, saved: SavedModel) -> Bool {
+  @steps == saved.steps
+    and @states.keys() == keys.states
+    and @states.values() == saved.predecessors
+    and are_saved_as(@pairs, saved.pairs, keys.actions)
 }
 
 spec fn are_saved_as<Action: Key + Copy + Owned>(

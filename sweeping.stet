@@ -9,7 +9,7 @@ must only panic explicitly
 
 import bytes { Anywhere, Bytes }
 import ./envelope
-import ./model { Model, PairId, SavedModel, StateId, reads_back }
+import ./model { Keys, Model, PairId, SavedModel, StateId }
 import ./offers { Offers }
 import ./options as settings { max_reward }
 import ./planner { Planner, SavedPlanner, is_same }
@@ -404,25 +404,50 @@ pub fn Learner.set_options(edit self, options: Options) {
 }
 
 // A save's contents. A change to this, or to a type in it, needs a new version in envelope.stet.
-data SavedLearner is Bytes { model: SavedModel, planner: SavedPlanner, cut_short: List<StateId> }
+data SavedLearner is Bytes {
+  // The user's own values are encoded apart from the rest, so that a save that doesn't suit their
+  // types can be told from a damaged one.
+  states: List<u8>,
+  actions: List<u8>,
+  model: SavedModel,
+  planner: SavedPlanner,
+  cut_short: List<StateId>,
+}
 
 // Returns bytes from which `restore` can make this learner again. Your types each need a line such
 // as `Place is Bytes`. It only fails if one contains itself, and a value nests too deeply to be
 // read back.
 pub fn Learner.save<State: Bytes<Anywhere>, Action: Bytes<Anywhere>>(self) -> List<u8>
     fails TooDeep {
-  claim if succeeds { envelope.has_checksum(result) and @is_saved_in(result) }
+  claim if succeeds { envelope.has_checksum(result) }
+  claim if succeeds {
+    any contents: SavedLearner, keys: Keys<State, Action> {
+      contents.is_written_as(result)
+        and @is_saved_as(keys, contents)
+        and encode_all(keys.states) returns states
+        and states == contents.states
+        and encode_all(keys.actions) returns actions
+        and actions == contents.actions
+    }
+  }
 
+  (keys, model) = @model.save()
   contents = SavedLearner {
-    model: @model.save(),
+    states: encode_all(keys.states),
+    actions: encode_all(keys.actions),
+    model,
     planner: @planner.save(),
     cut_short: @cut_short.keys(),
   }
 
-  encoded = bytes.encode(contents)
-  prove bytes.spells(encoded, contents)
-  prove @is_held_by(contents)
-  envelope.wrap(encoded)
+  envelope.wrap(bytes.encode(contents))
+}
+
+// Unlike `bytes.encode`, this accepts a type that contains itself.
+fn encode_all<T: Bytes<Anywhere>>(values: List<T>) -> List<u8> fails TooDeep {
+  var encoded = List<u8>()
+  bytes.encode_deep_to(values, edit encoded)
+  encoded
 }
 
 // Returns a learner that answers every call exactly as the saved one would have.
@@ -430,20 +455,19 @@ pub fn Learner.restore<State: Bytes<Anywhere>, Action: Bytes<Anywhere>>(
   saved: [u8],
 ) -> Learner<State, Action> fails RestoreError {
   claim if succeeds { envelope.has_checksum(saved) }
-  claim every original: Learner<State, Action> {
-    if succeeds and reads_back<State, Action>() and original.is_saved_in(saved) {
-      result.remembers_the_same(original)
+  claim every written: SavedLearner, keys: Keys<State, Action> {
+    if succeeds
+        and written.is_written_as(saved)
+        and bytes.try_decode<List<State>>(written.states) == keys.states
+        and bytes.try_decode<List<Action>>(written.actions) == keys.actions {
+      result.is_saved_as(keys, written)
     }
   }
 
-  claim Planner.update never called
-
   contents = bytes.try_decode<SavedLearner>(envelope.unwrap(saved)) else fail :damaged
-  prove every original: Learner<State, Action> {
-    if original.is_saved_in(saved) { original.is_held_by(contents) }
-  }
-
-  model = Model<State, Action>.restore(contents.model)
+  states = bytes.try_decode<List<State>>(contents.states) else fail :unreadable_states
+  actions = bytes.try_decode<List<Action>>(contents.actions) else fail :unreadable_actions
+  model = Model.restore(Keys { states, actions }, contents.model)
   planner = Planner.restore(contents.planner, model) else fail :damaged
   if contents.cut_short.any(state => Int(state) >= model.state_count()) { fail :damaged }
   Learner { model, planner, cut_short: Set.of(contents.cut_short) }
@@ -526,20 +550,14 @@ internal spec fn Learner.remembers_the_same(self, other: Learner<State, Action>)
     and @cut_short == other.cut_short
 }
 
-spec fn Learner.is_saved_in<State: Bytes<Anywhere>, Action: Bytes<Anywhere>>(
-  self,
-  saved: [u8],
-) -> Bool {
-  any encoded: List<u8>, contents: SavedLearner {
-    envelope.wraps(saved, encoded) and bytes.spells(encoded, contents) and @is_held_by(contents)
+spec fn SavedLearner.is_written_as(self, saved: [u8]) -> Bool {
+  any encoded: List<u8> {
+    bytes.spells(encoded, self) and envelope.wraps(saved, encoded)
   }
 }
 
-spec fn Learner.is_held_by<State: Bytes<Anywhere>, Action: Bytes<Anywhere>>(
-  self,
-  contents: SavedLearner,
-) -> Bool {
-  contents.model.holds(@model)
-    and contents.planner.holds(@planner)
-    and contents.cut_short == @cut_short.keys()
+spec fn Learner.is_saved_as(self, keys: Keys<State, Action>, saved: SavedLearner) -> Bool {
+  @model.is_saved_as(keys, saved.model)
+    and saved.planner.holds(@planner)
+    and every state: StateId { saved.cut_short.has(state) == @cut_short.has(state) }
 }
