@@ -3,7 +3,7 @@
 import bytes { Anywhere, Bytes }
 import random
 import sweeping { Learner, Options, Outcome }
-import ./hall { expect_entering, seen_the_hall, settle }
+import ./hall { Move, Place, expect_entering, seen_the_hall, settle }
 
 fn reloaded<State: Key + Copy + Owned + Bytes<Anywhere>, Action: Key + Copy + Owned + Bytes<Anywhere>>(
   learner: Learner<State, Action>,
@@ -30,7 +30,7 @@ test "it keeps its lists, and where it was cut short" {
   var learner = seen_the_hall()
   for _ in 0..3 { _ = learner.recommend(:hall, [:red, :green]) }
   _ = learner.recommend(:hall, [:red])
-  for (outcome, expected) in [(Outcome.cut_short(hall.Place.hall), 3.5), (:continued(:hall), 2.8)] {
+  for (outcome, expected) in [(Outcome.cut_short(Place.hall), 3.5), (:continued(:hall), 2.8)] {
     learner.observe(:porch, :enter, 0.0, outcome)
     learner = reloaded(learner)
     _ = learner.recommend(:hall, [])
@@ -96,6 +96,23 @@ test "a save's size follows what's known, and not the number of reports" {
   var learner = Learner<Int, Int>.new(Options { budget: 0 })
   for step in 0..1_000_000 { learner.observe(0, 0, F64(step % 2), :ended) }
   expect learner.save().size < 1000
+}
+
+// Users have saves like this one, so don't make it again if the format changes.
+const version_1: [u8] = embed "version_1.save"
+
+test "the same calls still give the first version's bytes, and those still restore" {
+  var learner = seen_the_hall()
+  _ = learner.recommend(:hall, [:green, :blue])
+  _ = learner.recommend(:hall, [:red])
+  learner.observe(:porch, :enter, 0.0, :cut_short(:hall))
+  learner.plan(1)
+  expect learner.save() == version_1
+
+  learner = Learner<Place, Move>.restore(version_1)
+  _ = learner.recommend(:hall, [])
+  settle(edit learner)
+  expect_entering(learner, 2.5)
 }
 
 const action_count = 3
