@@ -1,0 +1,24 @@
+// Saves, restores, lists and changes the options of a learner with a million states. They all lead
+// to one hub and back, so any work that's quadratic in a state's neighbors would take hours.
+
+import sweeping { Learner, Options }
+
+const state_count = 1_000_000
+const hub = 0
+
+fn main() {
+  var learner = Learner<Int, Int>.new(Options { budget: 0 })
+  for state in 1..state_count {
+    learner.observe(hub, 0, 1.0, :cut_short(state))
+    learner.observe(state, state, 1.0, :continued(hub))
+  }
+
+  start = Clock.monotonic()
+  learner.set_options(Options { discount: 0.5, initial_value: 3.0 })
+  saved = learner.save()
+  restored = Learner<Int, Int>.restore(saved)
+  if restored.save() != saved { panic("the restored learner differs") }
+  if restored.backlog() != state_count { panic("the waiting work differs") }
+  if restored.reported().size != state_count { panic("the listing has the wrong size") }
+  if Clock.monotonic() - start > 1m { panic("each of these should take seconds") }
+}
