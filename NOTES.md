@@ -1,7 +1,7 @@
 # Notes
 
 ## Open questions
-None.
+- Should `restore` limit the options? A forged save can have a huge budget, a discount of almost 1 and a loop, and then `observe` takes as good as forever. A real learner can have those too, and has to restore exactly, so they're accepted. README.md says to give an untrusted save your own options.
 
 ## Rules that must always hold
 1. I'm only ever recommended an action that I listed as allowed, and I always get one if I listed any.
@@ -22,7 +22,8 @@ None.
 - In `recommend`, a tie goes to the action that has waited longest, and untried actions go in the order listed. In `best_known`, a tie goes to the first one listed.
 - A recommendation isn't a try. Only `observe` resets a bonus or makes the others grow.
 - The order of a list doesn't matter to what its state is worth, so reordering one doesn't count as varying it.
-- Saving, restoring, listing and changing the options make no update. The same calls give the same bytes, whether or not the learner was restored along the way.
-- Restoring refuses bytes that are empty, cut off, added to, damaged, not a save or of an unknown version. It also refuses states or actions that can't be read as my types, or two that now read as one, even if they're actions of different states.
-- New options change no count, list, wait or tried action's estimate, and drop no waiting work. A new discount, tolerance or initial value queues each estimate that's now off by more than the tolerance.
-- States and actions are listed in the order that the learner first met them. An action is met separately in each state.
+- In `reported`, an action is met separately in each state, so two states can list the same actions in different orders.
+- Two actions that now read as one are refused even if no state has both.
+- A save is refused as damaged if it has numbers that no real learner reaches: more than 2^62 steps, an estimate beyond ±1e270, or a mean reward beyond ±2e250.
+- A restored learner gives the same bytes as the original would have.
+- Changing the initial value from 0 to -0 counts as a new one, since an estimate shows its sign.
