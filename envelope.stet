@@ -75,11 +75,5 @@ pub proof fn a_changed_byte_is_caught(saved: [u8], at: Int, byte: u8) {
   claim not has_checksum(saved.with_item_at(at, byte))
 
   end = saved.size - checksum_size
-  changed = saved.with_item_at(at, byte)
-  if at < end {
-    crc.crc32_shows_change(0, saved[..end], at, byte)
-    prove changed[..end] == saved[..end].with_item_at(at, byte) and changed[end..] == saved[end..]
-  } else {
-    prove changed[..end] == saved[..end] and changed[end..][at - end] != saved[end..][at - end]
-  }
+  if at < end { crc.crc32_shows_change(0, saved[..end], at, byte) }
 }

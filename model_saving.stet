@@ -108,12 +108,6 @@ fn SavedModel.is_consistent(self) -> Bool {
   if not @pairs.all(pair => pair.is_within(state_count, @steps)) { return false }
   found = find_predecessors(@pairs, state_count)
   for at, listed in @predecessors {
-    invariant every done in 0..at {
-      every pair: PairId {
-        @predecessors[done].count_of(pair) == found[done].count_of(pair)
-      }
-    }
-
     if listed.sorted_by(pair => Int(pair)) != found[at] { return false }
   }
 

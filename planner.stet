@@ -338,8 +338,6 @@ fn Planner.revalue<State: Key + Copy + Owned, Action: Key + Copy + Owned>(
 
   predecessors = model.predecessors(state)
   for done, pair in predecessors {
-    invariant @has_ids_of(model) and @has_queued_work(except: none)
-    invariant @keeps_estimates(old self, except: none)
     invariant every other: PairId {
       if Int(other) < @pairs.size {
         identical(
@@ -366,7 +364,6 @@ fn Planner.value_every_state(edit self) {
   claim @states.size == old @states.size and @has_state_values(except: none)
 
   for at in 0..@states.size {
-    invariant @states.size == old @states.size and @keeps_offers(old self, except: none)
     invariant every done in 0..at { @has_value(@states[done]) }
 
     if @states[at].offers.is_unexplored() {

@@ -115,11 +115,7 @@ fn restore_queue(queued: [PairId], pairs: [PairEstimate], tolerance: F64) -> Pai
   }
 
   var queue = PairQueue.new()
-  for done, pair in queued {
-    invariant queue.is_valid() and has_just(queue, queued[..done], pairs)
-
-    queue.set(pair, pairs[Int(pair)].pending_change.abs())
-  }
+  for pair in queued { queue.set(pair, pairs[Int(pair)].pending_change.abs()) }
 
   for at, estimate in pairs {
     if estimate.pending_change.abs() > tolerance and not queue.has(PairId(at)) { return none }
