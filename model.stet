@@ -283,11 +283,11 @@ internal fn Model.predecessors(self, state: StateId) -> [PairId] {
   @states.value_at(state.position(@states.size))
 }
 
-internal fn Model.is_in(self, pair: PairId, state: StateId) -> Bool {
+internal spec fn Model.is_in(self, pair: PairId, state: StateId) -> Bool {
   Int(pair) < @pairs.size and @pairs.key_at(Int(pair)).0 == state
 }
 
-internal fn Model.is_tried(self, pair: PairId) -> Bool {
+internal spec fn Model.is_tried(self, pair: PairId) -> Bool {
   Int(pair) < @pairs.size and @pairs.value_at(Int(pair)).tries > 0
 }
 

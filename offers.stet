@@ -26,7 +26,7 @@ internal fn Offers.new() -> Offers { Offers {} }
 internal fn Offers.list_count(self) -> Int { @earlier.size + @repeats }
 
 // Returns whether the state has had neither a list nor a report.
-internal fn Offers.is_unexplored(self) -> Bool { @repeats == 0 and @latest.is_empty() }
+internal fn Offers.is_empty(self) -> Bool { @list_count() == 0 and @latest.is_empty() }
 
 // Returns whether every pair in every list passes a test.
 internal fn Offers.all(self, passes: pure fn(PairId) -> Bool) -> Bool {
@@ -83,6 +83,9 @@ internal spec fn Offers.list_at(self, at: Int) -> [PairId] {
 internal spec fn Offers.has(self, pair: PairId) -> Bool {
   @latest.has(pair) or any list in @earlier { list.has(pair) }
 }
+
+// The state has had neither a list nor a report.
+internal spec fn Offers.is_unexplored(self) -> Bool { @repeats == 0 and @latest.is_empty() }
 
 // It has this list, and before that the latest 19 that it had.
 internal spec fn Offers.has_remembered(self, before: Offers, list: [PairId]) -> Bool {

@@ -160,7 +160,7 @@ fn Planner.reset_untried<State: Key + Copy + Owned, Action: Key + Copy + Owned>(
     invariant @pairs.size == old @pairs.size and @has_reset_untried(old self, model, at)
 
     pair = PairId(at)
-    if not model.is_tried(pair) {
+    if model.tally(pair).tries == 0 {
       @pairs[pair.position(@pairs.size)] = PairEstimate { value: @options.initial_value }
     }
   }
@@ -184,8 +184,9 @@ fn Planner.refresh_changes<State: Key + Copy + Owned, Action: Key + Copy + Owned
     }
 
     pair = PairId(at)
-    if model.is_tried(pair) {
-      @set_pending_change(pair, @replay(model.tally(pair), @estimate(pair)) - @estimate(pair))
+    tally = model.tally(pair)
+    if tally.tries > 0 {
+      @set_pending_change(pair, @replay(tally, @estimate(pair)) - @estimate(pair))
     }
   }
 }
@@ -366,7 +367,7 @@ fn Planner.value_every_state(edit self) {
   for at in 0..@states.size {
     invariant every done in 0..at { @has_value(@states[done]) }
 
-    if @states[at].offers.is_unexplored() {
+    if @states[at].offers.is_empty() {
       @states[at].value = @options.initial_value
       @states[at].rounding = 0.0
     } else {

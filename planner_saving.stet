@@ -71,14 +71,16 @@ fn SavedPlanner.fits<State: Key + Copy + Owned, Action: Key + Copy + Owned>(
 
   if @pairs.size != model.pair_count() or @offers.size != model.state_count() { return false }
   for at, offers in @offers {
-    if not offers.all(pair => model.is_in(pair, StateId(at))) { return false }
+    if not offers.all(pair => Int(pair) < @pairs.size and model.state_of(pair) == StateId(at)) {
+      return false
+    }
   }
 
   for at in 0..@pairs.size {
     if not @fits_pair(model, PairId(at)) { return false }
   }
 
-  @queued.all(pair => model.is_tried(pair))
+  @queued.all(pair => Int(pair) < @pairs.size and model.tally(pair).tries > 0)
 }
 
 fn SavedPlanner.fits_pair<State: Key + Copy + Owned, Action: Key + Copy + Owned>(
@@ -90,9 +92,9 @@ fn SavedPlanner.fits_pair<State: Key + Copy + Owned, Action: Key + Copy + Owned>
   proved require @pairs.size == model.pair_count() and @offers.size == model.state_count()
 
   estimate = @pairs[pair.position(@pairs.size)]
-  if not model.is_tried(pair) { return estimate.is_initial(@options) }
+  if model.tally(pair).tries == 0 { return estimate.is_initial(@options) }
   offers = @offers[model.state_of(pair).position(@offers.size)]
-  estimate.is_in_range() and not offers.is_unexplored()
+  estimate.is_in_range() and not offers.is_empty()
 }
 
 fn PairEstimate.is_in_range(self) -> Bool {

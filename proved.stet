@@ -75,7 +75,10 @@ pub fn cut_short_keeps_the_future(
 
   var stopped = learner, running = learner
   stopped.observe(state, action, reward, :cut_short(next))
-  _ = stopped.recommend(next, [])
   running.observe(state, action, reward, :continued(next))
+
+  // Taking the report and the list in turn keeps the search short.
+  prove stopped.has_learned_the_same(running)
+  _ = stopped.recommend(next, [])
   (stopped, running)
 }
