@@ -51,6 +51,9 @@ pub type Model<State: Key + Copy + Owned, Action: Key + Copy + Owned> {
   // Each state, with the pairs that have led to it.
   states: Map<State, List<PairId>>,
   pairs: Map<(StateId, Action), Tally>,
+  // The pair that was tried last in each state, by the state's id. The tallies imply this, but only
+  // a search of every state's pairs would find it there.
+  current_pairs: List<PairId?>,
   // How many transitions have been recorded.
   pub readonly steps: Count,
 }
@@ -67,7 +70,9 @@ pub type Model<State: Key + Copy + Owned, Action: Key + Copy + Owned> {
     }
   }
 
-internal fn Model.new() -> Model<State, Action> { Model { states: Map(), pairs: Map(), steps: 0 } }
+internal fn Model.new() -> Model<State, Action> {
+  Model { states: Map(), pairs: Map(), current_pairs: [], steps: 0 }
+}
 
 internal fn Model.state_count(self) -> Size { @states.size }
 
@@ -95,6 +100,13 @@ internal fn Model.arrivals(self, state: State, action: Action, next: State) -> I
   pair = @find_pair(state, action) else return 0
   reached = @find_state(next) else return 0
   @tally(pair).arrivals.get(reached) else 0
+}
+
+// Returns the action in the latest transition from this state, or none if there hasn't been one.
+internal fn Model.current_action(self, state: State) -> Action? {
+  origin = try @find_state(state)
+  pair = try @current_pairs[origin.position(@current_pairs.size)]
+  @pairs.key_at(pair.position(@pairs.size)).1
 }
 
 // Returns each state that has a tried pair, with those pairs' actions, all in order of their ids.
@@ -218,7 +230,9 @@ internal fn Model.find_or_add_state(edit self, state: State) -> StateId {
   claim @find_state(state) == result
   claim @has_counts_of(old self) and @extends(old self)
 
-  StateId(@states.position_or_insert(state, []))
+  id = StateId(@states.position_or_insert(state, []))
+  @current_pairs.grow_to(@states.size, none)
+  id
 }
 
 internal fn Model.find_or_add_pair(edit self, state: StateId, action: Action) -> PairId {
@@ -342,7 +356,9 @@ internal fn Model.record(edit self, pair: PairId, reward: F64, next: StateId?) {
       == if (old self).find_pair(s, a) == pair { @steps } else { (old self).last_step(s, a) }
   }
 
+  origin = @state_of(pair)
   @steps = next_step(@steps)
+  @current_pairs[origin.position(@current_pairs.size)] = pair
   edit tally = @pairs.value_at(pair.position(@pairs.size))
   if next is some(state) and not tally.arrivals.has(state) {
     @states.value_at(state.position(@states.size)).push(pair)

@@ -19,6 +19,21 @@ test "a restored model has the same ids, tallies and order of predecessors" {
   expect restored.steps == 3
 }
 
+test "a state's current action is the one recorded last there, even after restoring" {
+  var model = small_model()
+  expect model.current_action("porch") == "walk"
+
+  action = each("walk", "run", "crawl")
+  porch = model.find_or_add_state("porch")
+  pair = model.find_or_add_pair(porch, action)
+  model.record(pair, 0.0, none)
+  (keys, saved) = model.save()
+  for version in [model, Model.restore(keys, saved)] {
+    expect version.current_action("porch") == action
+    expect version.current_action("hall") is none and version.current_action("attic") is none
+  }
+}
+
 test "a saved model that contradicts itself is refused" {
   (keys, sound) = small_model().save()
   var saved = sound

@@ -16,6 +16,7 @@ pub data Keys<State: Owned, Action: Owned> {
   actions: List<Action>,
 }
 
+// The states' current pairs are left out, since they follow from the tallies.
 pub type SavedModel {
   pairs: List<SavedPair>,
   // The tallies don't give these lists' order, which decides how ties are queued.
@@ -52,9 +53,10 @@ internal fn Model.restore(keys: Keys<State, Action>, take saved: SavedModel) -> 
 
   if Set.of(keys.actions).size != keys.actions.size { fail :merged_actions }
   if not saved.is_consistent() { fail :damaged }
+  current_pairs = find_current_pairs(saved.pairs, saved.predecessors.size)
   states = restore_states(keys.states, saved.predecessors)
   pairs = restore_pairs(saved.pairs, keys.actions)
-  Model { states, pairs, steps: saved.steps }
+  Model { states, pairs, current_pairs, steps: saved.steps }
 }
 
 fn restore_states<State: Key + Copy + Owned>(
@@ -147,6 +149,24 @@ fn find_predecessors(pairs: [SavedPair], state_count: Size) -> List<List<PairId>
       }
 
       found[Int(next)].push(PairId(at))
+    }
+  }
+
+  found
+}
+
+// Returns the pair that was tried last in each state. Only a forged save can have a tie, and that
+// goes to the first.
+fn find_current_pairs(pairs: [SavedPair], state_count: Size) -> List<PairId?> {
+  proved require every pair in pairs { Int(pair.state) < state_count }
+
+  var found: List<PairId?> = List.filled(state_count, none)
+  var last_steps = List.filled(state_count, 0)
+  for at, pair in pairs {
+    state = Int(pair.state)
+    if pair.tally.last_step > last_steps[state] {
+      found[state] = PairId(at)
+      last_steps[state] = pair.tally.last_step
     }
   }
 
