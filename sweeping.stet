@@ -16,7 +16,7 @@ import ./planner { Planner, SavedPlanner, is_same }
 
 pub type Options = settings.Options
 
-// The ranges of the options, for checking numbers that come from outside.
+// The ranges of the options and of a margin, for checking numbers that come from outside.
 pub type Discount = settings.Discount
 pub type Margin = settings.Margin
 pub type Reward = settings.Reward
@@ -125,6 +125,31 @@ pub fn Learner.recommend(edit self, state: State, allowed: [Action]) -> Action? 
   // The same actions in another order are the same list.
   @planner.remember(@model, origin, choices.sorted_by(pair => Int(pair)))
   allowed[chosen]
+}
+
+// Like `recommend`, but returns the state's current action if that's allowed, and the ordinary
+// recommendation's estimate plus bonus leads it by less than the margin. The current action is the
+// one in your latest accepted report from this state. An untried action still comes first.
+pub fn Learner.recommend_with_margin(
+  edit self,
+  state: State,
+  allowed: [Action],
+  margin: Margin,
+) -> Action? {
+  ordinary = try @recommend(state, allowed)
+  current = @model.current_action(state) else return ordinary
+  at = allowed.find(current) else return ordinary
+  if @lead(state, ordinary, current) is some(lead) and lead < margin {
+    allowed[at]
+  } else {
+    ordinary
+  }
+}
+
+// Returns how far one action's estimate plus bonus is above another's, or none if the state hasn't
+// met both. An untried action's lead over a tried one is infinite.
+fn Learner.lead(self, state: State, action: Action, other: Action) -> F64? {
+  @rank(try @model.find_pair(state, action)).0 - @rank(try @model.find_pair(state, other)).0
 }
 
 // Returns whether the latest report that led to this state was cut short.
