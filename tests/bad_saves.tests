@@ -55,6 +55,7 @@ fn expect_harmless(forged: [u8]) {
   var learner = restore(with_checksum(forged)) catch _ { return }
   for place in Place.all {
     move = learner.recommend(place, Move.all) else panic("every move is allowed")
+    expect learner.recommend_with_margin(place, Move.all, 0.0) == move
     learner.observe(place, move, 1.0, :ended)
     expect learner.best_known(place, Move.all) is not none
   }

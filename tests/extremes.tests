@@ -18,6 +18,7 @@ test "any mix of extreme numbers gives finite estimates" (seed: u32) {
   for _ in 0..200 {
     state = rng.below(4)
     action = learner.recommend(state, [false, true]) else panic("both actions are allowed")
+    expect learner.recommend_with_margin(state, [false, true], 0.0) == action
     outcome: Outcome<Int> = if rng.chance(0.1) { :ended } else { :continued(rng.below(5)) }
     learner.observe(state, action, extreme(edit rng), outcome)
     expect learner.estimate(state, action) is some(value) and value.is_finite()

@@ -1,11 +1,12 @@
 // Compares a Learner with a plain version, which keeps every report in a list and has no counts,
 // ids or queue.
 
+import bytes { Bytes }
 import random
 import sweeping { Learner, Options, Outcome }
 
-type Room = hall | study | attic | cellar
-type Door = red | green | blue
+type Room is Bytes = hall | study | attic | cellar
+type Door is Bytes = red | green | blue
 type Estimates = Map<(Room, Door), F64>
 
 data Report { room: Room, door: Door, reward: i8, outcome: Outcome<Room> }
@@ -136,6 +137,29 @@ fn expect_same_counts(learner: Learner<Room, Door>, plain: PlainLearner) {
   }
 }
 
+// Asks copies of the learner with margins on both sides of the lead. Each has to give the plain
+// version's answer, and be left just as an ordinary request leaves it.
+fn expect_margins(learner: Learner<Room, Door>, plain: PlainLearner, room: Room, doors: [Door]) {
+  var usual = copy learner
+  ordinary = usual.recommend(room, doors)
+  saved = usual.save()
+  current = plain.reports.last_where(report => report.room == room)?.door
+  estimates = estimates_of(learner)
+  lead = if ordinary is some(best) and current is some(door) and doors.has(door) {
+    plain.score(estimates, room, best) - plain.score(estimates, room, door)
+  } else {
+    F64.infinity()
+  }
+
+  margins = [0.0, lead, lead.nextafter(F64.infinity()), 1e250]
+  for margin in margins.filter(margin => margin.is_finite()) {
+    var asked = copy learner
+    expect asked.recommend_with_margin(room, doors, margin)
+      == if lead < margin { current } else { ordinary }
+    expect asked.save() == saved
+  }
+}
+
 // One update has to correct just one estimate, and no other may have been further off. Returns
 // how many updates were made, which is 0 if none was waiting.
 fn expect_best_update(edit learner: Learner<Room, Door>, plain: PlainLearner) -> Int {
@@ -187,6 +211,7 @@ fn expect_agreement(options: Options, steps: [Step]) {
           == updates
       }
       :recommend(room, doors) => {
+        expect_margins(learner, plain, room, doors)
         chosen = learner.recommend(room, doors)
         expect twin.recommend(room, doors) == chosen
         if chosen is some(door) { expect doors.has(door) }

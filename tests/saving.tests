@@ -131,6 +131,11 @@ fn call_both(
       allowed = List.filled_by(rng.below(4), _ => rng.below(action_count))
       expect kept.recommend(state, allowed) == restored.recommend(state, allowed)
       expect kept.best_known(state, allowed) == restored.best_known(state, allowed)
+
+      // Asking copies keeps each list from always coming twice in a row.
+      var asked = copy kept, also_asked = copy restored
+      expect asked.recommend_with_margin(state, allowed, 0.75)
+        == also_asked.recommend_with_margin(state, allowed, 0.75)
     }
     else => {
       outcomes: List<Outcome<Int>> = [:continued(next), :cut_short(next), :ended]
