@@ -69,6 +69,27 @@ pub type Model<State: Key + Copy + Owned, Action: Key + Copy + Owned> {
         == Int(Int(pair) < @pairs.size and @pairs.value_at(Int(pair)).arrivals.has(state))
     }
   }
+  // A state's current pair is one that was tried there, and no other was tried later.
+  claim @current_pairs.size == @states.size
+  claim every state, current in @current_pairs {
+    if current is some(pair) {
+      Int(pair) < @pairs.size
+        and Int(@pairs.key_at(Int(pair)).0) == state
+        and @pairs.value_at(Int(pair)).tries > 0
+    }
+  }
+  claim every at in 0..@pairs.size {
+    if @pairs.value_at(at).tries > 0 {
+      @current_pairs.get(Int(@pairs.key_at(at).0)) is some(some(current))
+        and Int(current) < @pairs.size
+        and gives_way(at, @pairs.value_at(at), Int(current), @pairs.value_at(Int(current)))
+    }
+  }
+
+// The first pair was tried before the second. If they tie, as in a forged save, its id is no lower.
+spec fn gives_way(id: Int, tally: Tally, other_id: Int, other: Tally) -> Bool {
+  tally.last_step < other.last_step or (tally.last_step == other.last_step and id >= other_id)
+}
 
 internal fn Model.new() -> Model<State, Action> {
   Model { states: Map(), pairs: Map(), current_pairs: [], steps: 0 }
@@ -201,6 +222,10 @@ internal spec fn Model.has_counts_of(self, other: Model<State, Action>) -> Bool 
     }
 }
 
+internal spec fn Model.has_current_actions_of(self, other: Model<State, Action>) -> Bool {
+  every state: State { @current_action(state) == other.current_action(state) }
+}
+
 // It has the earlier model's ids and tallies, and any pair that it has gained is untried.
 internal spec fn Model.extends(self, earlier: Model<State, Action>) -> Bool {
   @states.size >= earlier.states.size
@@ -228,7 +253,7 @@ internal spec fn Model.extends(self, earlier: Model<State, Action>) -> Bool {
 
 internal fn Model.find_or_add_state(edit self, state: State) -> StateId {
   claim @find_state(state) == result
-  claim @has_counts_of(old self) and @extends(old self)
+  claim @has_counts_of(old self) and @has_current_actions_of(old self) and @extends(old self)
 
   id = StateId(@states.position_or_insert(state, []))
   @current_pairs.grow_to(@states.size, none)
@@ -239,7 +264,7 @@ internal fn Model.find_or_add_pair(edit self, state: StateId, action: Action) ->
   proved require Int(state) < @state_count()
 
   claim @pairs.position((state, action)) == Int(result)
-  claim @has_counts_of(old self) and @extends(old self)
+  claim @has_counts_of(old self) and @has_current_actions_of(old self) and @extends(old self)
 
   PairId(@pairs.position_or_insert((state, action), Tally {}))
 }
@@ -251,7 +276,7 @@ internal fn Model.find_or_add_pairs(edit self, state: StateId, actions: [Action]
     @is_in(pair, state) and @pairs.key_at(Int(pair)).1 == actions[at]
   }
 
-  claim @has_counts_of(old self) and @extends(old self)
+  claim @has_counts_of(old self) and @has_current_actions_of(old self) and @extends(old self)
 
   var found = List<PairId>()
   found.reserve(actions.size)
@@ -261,7 +286,7 @@ internal fn Model.find_or_add_pairs(edit self, state: StateId, actions: [Action]
       @is_in(pair, state) and @pairs.key_at(Int(pair)).1 == actions[at]
     }
 
-    invariant @has_counts_of(old self) and @extends(old self)
+    invariant @has_counts_of(old self) and @has_current_actions_of(old self) and @extends(old self)
 
     found.push(@find_or_add_pair(state, action))
   }
@@ -324,6 +349,11 @@ internal fn Model.record(edit self, pair: PairId, reward: F64, next: StateId?) {
       @state_of(other) == (old self).state_of(other)
         and (other == pair or identical(@tally(other), (old self).tally(other)))
     }
+  }
+
+  // The pair becomes its state's current one.
+  claim every state, current in @current_pairs {
+    current == if state == Int(@state_of(pair)) { some(pair) } else { (old @current_pairs)[state] }
   }
 
   claim @steps == old @steps + 1

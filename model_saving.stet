@@ -159,10 +159,17 @@ fn find_predecessors(pairs: [SavedPair], state_count: Size) -> List<List<PairId>
 // goes to the first.
 fn find_current_pairs(pairs: [SavedPair], state_count: Size) -> List<PairId?> {
   proved require every pair in pairs { Int(pair.state) < state_count }
+  claim result.size == state_count and are_current(result, pairs, pairs.size)
 
   var found: List<PairId?> = List.filled(state_count, none)
   var last_steps = List.filled(state_count, 0)
   for at, pair in pairs {
+    invariant found.size == state_count and last_steps.size == state_count
+    invariant are_current(found, pairs, at)
+    invariant every id, current in found {
+      last_steps[id] == if current is some(latest) { pairs[Int(latest)].tally.last_step } else { 0 }
+    }
+
     state = Int(pair.state)
     if pair.tally.last_step > last_steps[state] {
       found[state] = PairId(at)
@@ -171,6 +178,24 @@ fn find_current_pairs(pairs: [SavedPair], state_count: Size) -> List<PairId?> {
   }
 
   found
+}
+
+// Each state has the one of the first few pairs that was tried there last, if any was.
+spec fn are_current(found: [PairId?], pairs: [SavedPair], count: Int) -> Bool {
+  (every state, current in found {
+    if current is some(pair) {
+      Int(pair) < min(count, pairs.size)
+        and Int(pairs[Int(pair)].state) == state
+        and pairs[Int(pair)].tally.tries > 0
+    }
+  })
+    and every at in 0..min(count, pairs.size) {
+      if pairs[at].tally.tries > 0 {
+        found.get(Int(pairs[at].state)) is some(some(current))
+          and Int(current) < pairs.size
+          and gives_way(at, pairs[at].tally, Int(current), pairs[Int(current)].tally)
+      }
+    }
 }
 
 // Each state's list has just those of the first few pairs that have led to it, each once.

@@ -2,7 +2,7 @@
 
 import ./envelope
 import ./model
-import ./sweeping { Learner, Options, Outcome, Reward }
+import ./sweeping { Learner, Margin, Options, Outcome, Reward }
 
 // No call panics or hangs, for any learner and any arguments, until the count of reports overflows.
 // Unlike the `must` line in sweeping.stet, this rules out a written `panic`, and one inside std.
@@ -11,6 +11,7 @@ pub fn every_call_returns(
   options: Options,
   state: Int,
   allowed: [Int],
+  margin: Margin,
   action: Int,
   reward: F64,
   outcome: Outcome<Int>,
@@ -26,9 +27,10 @@ pub fn every_call_returns(
   _ = (learner.options(), learner.reported())
 
   // Each call that edits starts from a copy, so that none can rely on the one before it.
-  var asked = copy learner, told = copy learner, tuned = copy learner
+  var asked = copy learner, told = copy learner, tuned = copy learner, held = copy learner
   tuned.set_options(options)
   _ = asked.recommend(state, allowed)
+  _ = held.recommend_with_margin(state, allowed, margin)
   _ = told.observe(state, action, reward, outcome) catch _ { 0 }
   learner.plan(options.budget)
 }
@@ -81,4 +83,53 @@ pub fn cut_short_keeps_the_future(
   prove stopped.has_learned_the_same(running)
   _ = stopped.recommend(next, [])
   (stopped, running)
+}
+
+// A margin gives the current action if that's allowed, and the ordinary recommendation leads it by
+// less than the margin. Otherwise it gives the ordinary recommendation.
+pub fn a_small_lead_is_no_reason_to_switch(
+  learner: Learner<Int, Int>,
+  state: Int,
+  allowed: [Int],
+  margin: Margin,
+) -> (Int?, Int?) {
+  claim result.0 == learner.answer_with_margin(state, allowed, margin, ordinary: result.1)
+  claim if margin == 0.0 { result.0 == result.1 }
+
+  var held = copy learner, usual = copy learner
+  answer = held.recommend_with_margin(state, allowed, margin)
+  ordinary = usual.recommend(state, allowed)
+  prove identical(held, usual)
+  prove answer == held.answer_with_margin(state, allowed, margin, ordinary)
+  prove usual.answer_with_margin(state, allowed, margin, ordinary)
+    == learner.answer_with_margin(state, allowed, margin, ordinary)
+  if answer is some(action) and ordinary is some(best) {
+    prove not (learner.score(state, action) > learner.score(state, best))
+    proof only_a_lower_score_trails(
+      learner.score(state, best),
+      learner.score(state, action),
+      margin,
+    )
+  }
+
+  (answer, ordinary)
+}
+
+proof fn only_a_lower_score_trails(score: F64, other: F64, margin: F64) {
+  claim if margin == 0.0 and score - other < margin { other > score }
+}
+
+// Asking with a margin leaves a learner exactly as an ordinary request would.
+pub fn a_margin_leaves_no_trace(
+  learner: Learner<Int, Int>,
+  state: Int,
+  allowed: [Int],
+  margin: Margin,
+) -> (Learner<Int, Int>, Learner<Int, Int>) {
+  claim identical(result.0, result.1)
+
+  var held = learner, usual = learner
+  _ = held.recommend_with_margin(state, allowed, margin)
+  _ = usual.recommend(state, allowed)
+  (held, usual)
 }

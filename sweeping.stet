@@ -67,6 +67,7 @@ pub fn Learner.new(options: Options = Options {}) -> Learner<State, Action> {
   }
 
   claim every s: State, a: Action, n: State { result.arrivals(s, a, n) == 0 }
+  claim every s: State { result.model.current_action(s) is none }
 
   Learner { model: Model.new(), planner: Planner.new(options), cut_short: Set() }
 }
@@ -81,6 +82,7 @@ pub fn Learner.recommend(edit self, state: State, allowed: [Action]) -> Action? 
   claim if result is some(action) { allowed.has(action) }
   claim Planner.update never called
   claim @model.has_counts_of(old @model) and identical(@cut_short, old @cut_short)
+  claim @model.has_current_actions_of(old @model)
 
   // The first untried action goes first. None scores higher, or ties and has waited longer.
   claim if allowed.first_where(action => (old self).tries(state, action) == 0) is some(untried) {
@@ -136,10 +138,43 @@ pub fn Learner.recommend_with_margin(
   allowed: [Action],
   margin: Margin,
 ) -> Action? {
+  claim (result is none) == allowed.is_empty()
+  claim if result is some(action) { allowed.has(action) }
+  claim Planner.update never called
+
+  // Staying never gives up as much as the margin.
+  claim if result is some(action) {
+    any best in allowed {
+      (every other in allowed { not (old self).outranks(state, other, best) })
+        and (action == best
+          or (old self).score(state, best) - (old self).score(state, action) < margin)
+    }
+  }
+
+  // The first untried action goes first, whatever the margin.
+  claim if allowed.first_where(action => (old self).tries(state, action) == 0) is some(untried) {
+    result == untried
+  }
+
   ordinary = try @recommend(state, allowed)
+  prove every action: Action {
+    identical(@score(state, action), (old self).score(state, action))
+  }
+
+  prove allowed.has(ordinary)
+  prove every other in allowed { not (old self).outranks(state, other, ordinary) }
   current = @model.current_action(state) else return ordinary
   at = allowed.find(current) else return ordinary
+  prove @model.find_pair(state, ordinary) is not none
+  prove @model.find_pair(state, current) is not none
   if @lead(state, ordinary, current) is some(lead) and lead < margin {
+    prove allowed[at] == current
+    prove identical(@score(state, ordinary), (old self).score(state, ordinary))
+    prove identical(@score(state, current), (old self).score(state, current))
+    prove identical(lead, (old self).score(state, ordinary) - (old self).score(state, current))
+    prove (old self).score(state, ordinary) - (old self).score(state, allowed[at]) < margin
+    proof infinity_beats_any_margin(@score(state, ordinary), @score(state, current), margin)
+    prove (old self).tries(state, ordinary) > 0
     allowed[at]
   } else {
     ordinary
@@ -149,6 +184,12 @@ pub fn Learner.recommend_with_margin(
 // Returns how far one action's estimate plus bonus is above another's, or none if the state hasn't
 // met both. An untried action's lead over a tried one is infinite.
 fn Learner.lead(self, state: State, action: Action, other: Action) -> F64? {
+  claim (result is none)
+    == (@model.find_pair(state, action) is none or @model.find_pair(state, other) is none)
+  claim if result is some(lead) {
+    identical(lead, @score(state, action) - @score(state, other))
+  }
+
   @rank(try @model.find_pair(state, action)).0 - @rank(try @model.find_pair(state, other)).0
 }
 
@@ -170,6 +211,7 @@ fn Learner.find_or_add_choices(
   }
 
   claim @model.has_counts_of(old @model) and @planner.is_from_updates(old @planner)
+  claim @model.has_current_actions_of(old @model)
   claim @planner.keeps_offers(old @planner, except: none)
   claim identical(@planner.offers(result.0), (old self).offers(state))
   claim every s: State, a: Action { identical(@estimate(s, a), (old self).estimate(s, a)) }
@@ -287,6 +329,14 @@ pub fn Learner.observe(
       @was_cut_short_in(s)
         == (outcome == :cut_short(s)
           or (outcome != :continued(s) and (old self).was_cut_short_in(s)))
+    }
+  }
+
+  // The action is now its state's current one, and no other state's changes.
+  claim if succeeds {
+    every s: State {
+      @model.current_action(s)
+        == if s == state { some(action) } else { (old @model).current_action(s) }
     }
   }
 
@@ -531,14 +581,36 @@ spec fn Learner.waited(self, state: State, action: Action) -> Int {
   @model.steps - @model.last_step(state, action)
 }
 
-spec fn Learner.score(self, state: State, action: Action) -> F64 {
+internal spec fn Learner.score(self, state: State, action: Action) -> F64 {
   estimate = @estimate(state, action) else return F64.infinity()
   estimate + @planner.options.exploration * F64(@waited(state, action)).sqrt()
+}
+
+proof fn infinity_beats_any_margin(score: F64, other: F64, margin: F64) {
+  claim if score == F64.infinity() { not (score - other < margin) }
 }
 
 spec fn Learner.outranks(self, state: State, a: Action, b: Action) -> Bool {
   @score(state, a) > @score(state, b)
     or (@score(state, a) == @score(state, b) and @waited(state, a) > @waited(state, b))
+}
+
+// What a margin should make of the ordinary recommendation.
+internal spec fn Learner.answer_with_margin(
+  self,
+  state: State,
+  allowed: [Action],
+  margin: F64,
+  ordinary: Action?,
+) -> Action? {
+  if ordinary is some(best)
+      and @model.current_action(state) is some(current)
+      and allowed.has(current)
+      and @score(state, best) - @score(state, current) < margin {
+    current
+  } else {
+    ordinary
+  }
 }
 
 spec fn Learner.offers(self, state: State) -> Offers {
@@ -568,9 +640,11 @@ internal spec fn Learner.has_learned_the_same(self, other: Learner<State, Action
   identical(@model, other.model) and identical(@planner, other.planner)
 }
 
-// They have the same options, counts, waits, estimates, lists, time limits and waiting work.
+// They have the same options, counts, waits, current actions, estimates, lists, time limits and
+// waiting work.
 internal spec fn Learner.remembers_the_same(self, other: Learner<State, Action>) -> Bool {
   @model.has_entries_of(other.model)
+    and @model.has_current_actions_of(other.model)
     and @planner.remembers_the_same(other.planner)
     and @cut_short == other.cut_short
 }
