@@ -164,7 +164,7 @@ fn find_current_pairs(pairs: [SavedPair], state_count: Size) -> List<PairId?> {
   var found: List<PairId?> = List.filled(state_count, none)
   var last_steps = List.filled(state_count, 0)
   for at, pair in pairs {
-    invariant found.size == state_count and last_steps.size == state_count
+    // What's found is right for the pairs so far, and `last_steps` says when each was tried.
     invariant are_current(found, pairs, at)
     invariant every id, current in found {
       last_steps[id] == if current is some(latest) { pairs[Int(latest)].tally.last_step } else { 0 }
@@ -218,6 +218,11 @@ internal spec fn Model.has_entries_of(self, other: Model<State, Action>) -> Bool
       @pairs.key_at(at) == other.pairs.key_at(at)
         and @pairs.value_at(at).has_entries_of(other.pairs.value_at(at))
     }
+}
+
+// The tallies decide the current actions, so a save loses nothing by leaving those out.
+internal proof fn Model.entries_decide_current_actions(self, other: Model<State, Action>) {
+  claim if @has_entries_of(other) { @has_current_actions_of(other) }
 }
 
 spec fn Tally.has_entries_of(self, other: Tally) -> Bool {

@@ -101,10 +101,7 @@ pub fn a_small_lead_is_no_reason_to_switch(
   ordinary = usual.recommend(state, allowed)
   prove identical(held, usual)
   prove answer == held.answer_with_margin(state, allowed, margin, ordinary)
-  prove usual.answer_with_margin(state, allowed, margin, ordinary)
-    == learner.answer_with_margin(state, allowed, margin, ordinary)
   if answer is some(action) and ordinary is some(best) {
-    prove not (learner.score(state, action) > learner.score(state, best))
     proof only_a_lower_score_trails(
       learner.score(state, best),
       learner.score(state, action),

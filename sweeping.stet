@@ -161,24 +161,32 @@ pub fn Learner.recommend_with_margin(
     identical(@score(state, action), (old self).score(state, action))
   }
 
-  prove allowed.has(ordinary)
   prove every other in allowed { not (old self).outranks(state, other, ordinary) }
+  chosen = @apply_margin(state, allowed, margin, ordinary)
+  prove allowed.has(ordinary)
+  prove chosen == ordinary
+    or (old self).score(state, ordinary) - (old self).score(state, chosen) < margin
+  chosen
+}
+
+// Chooses between the ordinary recommendation and the state's current action.
+fn Learner.apply_margin(
+  self,
+  state: State,
+  allowed: [Action],
+  margin: Margin,
+  ordinary: Action,
+) -> Action {
+  claim result == ordinary
+    or (allowed.has(result)
+      and @tries(state, ordinary) > 0
+      and @score(state, ordinary) - @score(state, result) < margin)
+
   current = @model.current_action(state) else return ordinary
   at = allowed.find(current) else return ordinary
-  prove @model.find_pair(state, ordinary) is not none
-  prove @model.find_pair(state, current) is not none
-  if @lead(state, ordinary, current) is some(lead) and lead < margin {
-    prove allowed[at] == current
-    prove identical(@score(state, ordinary), (old self).score(state, ordinary))
-    prove identical(@score(state, current), (old self).score(state, current))
-    prove identical(lead, (old self).score(state, ordinary) - (old self).score(state, current))
-    prove (old self).score(state, ordinary) - (old self).score(state, allowed[at]) < margin
-    proof infinity_beats_any_margin(@score(state, ordinary), @score(state, current), margin)
-    prove (old self).tries(state, ordinary) > 0
-    allowed[at]
-  } else {
-    ordinary
-  }
+  proof infinity_beats_any_margin(@score(state, ordinary), @score(state, current), margin)
+  is_close = @lead(state, ordinary, current) is some(lead) and lead < margin
+  if is_close { allowed[at] } else { ordinary }
 }
 
 // Returns how far one action's estimate plus bonus is above another's, or none if the state hasn't
@@ -640,11 +648,13 @@ internal spec fn Learner.has_learned_the_same(self, other: Learner<State, Action
   identical(@model, other.model) and identical(@planner, other.planner)
 }
 
-// They have the same options, counts, waits, current actions, estimates, lists, time limits and
-// waiting work.
+// They have the same options, counts, waits, estimates, lists, time limits and waiting work.
 internal spec fn Learner.remembers_the_same(self, other: Learner<State, Action>) -> Bool {
+  claim if result { @model.has_current_actions_of(other.model) }
+
+  proof @model.entries_decide_current_actions(other.model)
+
   @model.has_entries_of(other.model)
-    and @model.has_current_actions_of(other.model)
     and @planner.remembers_the_same(other.planner)
     and @cut_short == other.cut_short
 }
