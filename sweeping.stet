@@ -4,7 +4,7 @@
 pub module
 
 // An importer's release checks generic code against this line without the help of claims. So a
-// guard that needs a claim goes in a function that isn't generic. test/importer.sh checks that.
+// guard that needs a claim goes in a function that isn't generic. slow/importer.sh checks that.
 must only panic explicitly
 
 import bytes { Anywhere, Bytes }
