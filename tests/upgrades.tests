@@ -2,6 +2,7 @@
 
 import bytes { Anywhere, Bytes }
 import sweeping { Learner }
+import ./nests { Marked, Nest, Record, expect_restored, expect_restored_inside }
 
 // A shelf's stock was first in dozens, then in items, and then included five on display.
 data ShelfV1 { stock: u16 }
@@ -88,6 +89,27 @@ test "an upgrade or a mark on the outer record leaves the inner one alone" {
   expect_stocks(saved, 1, 12, stock => StoreV2 { shelf: ShelfV2 { stock }, floor: 1 })
   expect_stocks(saved, 1, 12, marked_store)
   expect_stocks(saved, 1, 12, store)
+}
+
+test "a record gets just its later upgrades, wherever it is" (
+  first: Nest<ShelfV1>,
+  second: Nest<ShelfV2>,
+) {
+  expect_restored_inside(first, shelf => some(ShelfV2 { stock: u32(shelf.stock) * 12 }))
+  expect_restored_inside(first, shelf => some(ShelfV3 { stock: Int(shelf.stock) * 12 + 5 }))
+  expect_restored_inside(second, shelf => some(shelf))
+  expect_restored_inside(second, shelf => some(ShelfV3 { stock: Int(shelf.stock) + 5 }))
+}
+
+test "a record is never read as an earlier version" (nest: Nest<ShelfV2>) {
+  expect_restored_inside<ShelfV2, ShelfV1>(nest, _ => none)
+}
+
+data Unmarked is Bytes { value: Nest<ShelfV2> }
+
+test "a mark on the whole state changes nothing inside it" (value: Nest<ShelfV2>) {
+  expect_restored(Unmarked { value }, some(Marked { value }))
+  expect_restored(Marked { value }, some(Unmarked { value }))
 }
 
 // `save_stocks` made these in the format's first version. Users have such saves, so don't make them
