@@ -6,7 +6,9 @@
 import crc
 
 const signature: [u8] = "sweeping"
-const version: u8 = 1
+
+// Version 1 wrote less about the user's values. It's still read.
+internal const latest_version: u8 = 2
 const checksum_size = 4
 
 // Why some bytes couldn't be restored.
@@ -29,7 +31,8 @@ RestoreError is Shown {
     match self {
       :not_a_save => "these bytes aren't a saved learner"
       :damaged => "the save has been cut off, added to or damaged"
-      :unknown_version(found) => "the save's format is version {found}, and only {version} is known"
+      :unknown_version(found) =>
+        "the save's format is version {found}, and only 1 to {latest_version} are known"
       :unreadable_states => "the saved states can't be read as this program's type of states"
       :unreadable_actions => "the saved actions can't be read as this program's type of actions"
       :merged_states => "two of the saved states now read as the same one"
@@ -39,29 +42,32 @@ RestoreError is Shown {
 }
 
 internal fn wrap(contents: [u8]) -> List<u8> {
-  claim wraps(result, contents)
+  claim wraps(result, latest_version, contents)
 
-  var saved = concat([signature, [version], contents])
+  var saved = concat([signature, [latest_version], contents])
   saved.put_le32(crc.crc32(0, saved))
   saved
 }
 
-// Returns a save's contents.
-internal fn unwrap(saved: [u8]) -> [u8] fails RestoreError {
-  claim if succeeds { wraps(saved, result) }
-  claim every contents: List<u8> {
-    if wraps(saved, contents) { succeeds and result == contents }
+// Returns a save's version and its contents.
+internal fn unwrap(saved: [u8]) -> (u8, [u8]) fails RestoreError {
+  claim if succeeds { wraps(saved, result.0, result.1) }
+  claim every version: u8, contents: List<u8> {
+    if wraps(saved, version, contents) { succeeds and result.0 == version and result.1 == contents }
   }
 
   if not saved.starts_with(signature) { fail :not_a_save }
   end = saved.size - checksum_size
   if end <= signature.size or saved.le32(end) != crc.crc32(0, saved[..end]) { fail :damaged }
-  if saved[signature.size] != version { fail :unknown_version(saved[signature.size]) }
-  saved[signature.size + 1..end]
+  found = saved[signature.size]
+  if not (1 <= found <= latest_version) { fail :unknown_version(found) }
+  (found, saved[signature.size + 1..end])
 }
 
-internal spec fn wraps(saved: [u8], contents: [u8]) -> Bool {
-  has_checksum(saved) and saved[..saved.size - checksum_size] == signature + [version] + contents
+internal spec fn wraps(saved: [u8], version: u8, contents: [u8]) -> Bool {
+  has_checksum(saved)
+    and 1 <= version <= latest_version
+    and saved[..saved.size - checksum_size] == signature + [version] + contents
 }
 
 internal spec fn has_checksum(saved: [u8]) -> Bool {

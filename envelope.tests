@@ -1,4 +1,7 @@
-test "what's wrapped comes back" (contents: List<u8>) { expect unwrap(wrap(contents)) == contents }
+test "what's wrapped comes back" (contents: List<u8>) {
+  saved = wrap(contents)
+  expect unwrap(saved).0 == 2 and unwrap(saved).1 == contents
+}
 
 test "other bytes are told apart from a damaged save" {
   expect unwrap(each("", "hello", "some text that's as long as a save")) fails :not_a_save
@@ -7,7 +10,7 @@ test "other bytes are told apart from a damaged save" {
 }
 
 test "an unknown version is told apart from a damaged one" {
-  found = each(0, 2, 255)
+  found = each(0, 3, 255)
   var saved = wrap("abc")
   saved[signature.size] = u8(found)
   expect unwrap(saved) fails :damaged
@@ -21,5 +24,5 @@ test "an unknown version is told apart from a damaged one" {
     "{error}"
   }
 
-  expect message == "the save's format is version {found}, and only 1 is known"
+  expect message == "the save's format is version {found}, and only 1 to 2 are known"
 }

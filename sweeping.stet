@@ -13,6 +13,7 @@ import ./model { Keys, Model, PairId, SavedModel, StateId }
 import ./offers { Offers }
 import ./options as settings { max_reward }
 import ./planner { Planner, SavedPlanner, is_same }
+import ./user_values
 
 pub type Options = settings.Options
 
@@ -505,19 +506,19 @@ pub fn Learner.save<State: Bytes<Anywhere>, Action: Bytes<Anywhere>>(self) -> Li
   claim if succeeds { envelope.has_checksum(result) }
   claim if succeeds {
     any contents: SavedLearner, keys: Keys<State, Action> {
-      contents.is_written_as(result)
+      contents.is_written_as(result, envelope.latest_version)
         and @is_saved_as(keys, contents)
-        and encode_all(keys.states) returns states
+        and user_values.encode(keys.states) returns states
         and states == contents.states
-        and encode_all(keys.actions) returns actions
+        and user_values.encode(keys.actions) returns actions
         and actions == contents.actions
     }
   }
 
   (keys, model) = @model.save()
   contents = SavedLearner {
-    states: encode_all(keys.states),
-    actions: encode_all(keys.actions),
+    states: user_values.encode(keys.states),
+    actions: user_values.encode(keys.actions),
     model,
     planner: @planner.save(),
     cut_short: @cut_short.keys(),
@@ -526,30 +527,24 @@ pub fn Learner.save<State: Bytes<Anywhere>, Action: Bytes<Anywhere>>(self) -> Li
   envelope.wrap(bytes.encode(contents))
 }
 
-// Unlike `bytes.encode`, this accepts a type that contains itself.
-fn encode_all<T: Bytes<Anywhere>>(values: List<T>) -> List<u8> fails TooDeep {
-  var encoded = List<u8>()
-  bytes.encode_deep_to(values, edit encoded)
-  encoded
-}
-
 // Returns a learner that answers every call exactly as the saved one would have.
 pub fn Learner.restore<State: Bytes<Anywhere>, Action: Bytes<Anywhere>>(
   saved: [u8],
 ) -> Learner<State, Action> fails RestoreError {
   claim if succeeds { envelope.has_checksum(saved) }
-  claim every written: SavedLearner, keys: Keys<State, Action> {
+  claim every written: SavedLearner, format: u8, keys: Keys<State, Action> {
     if succeeds
-        and written.is_written_as(saved)
-        and bytes.try_decode<List<State>>(written.states) == keys.states
-        and bytes.try_decode<List<Action>>(written.actions) == keys.actions {
+        and written.is_written_as(saved, format)
+        and user_values.decode<State>(written.states, format) == keys.states
+        and user_values.decode<Action>(written.actions, format) == keys.actions {
       result.is_saved_as(keys, written)
     }
   }
 
-  contents = bytes.try_decode<SavedLearner>(envelope.unwrap(saved)) else fail :damaged
-  states = bytes.try_decode<List<State>>(contents.states) else fail :unreadable_states
-  actions = bytes.try_decode<List<Action>>(contents.actions) else fail :unreadable_actions
+  (version, encoded) = envelope.unwrap(saved)
+  contents = bytes.try_decode<SavedLearner>(encoded) else fail :damaged
+  states = user_values.decode<State>(contents.states, version) else fail :unreadable_states
+  actions = user_values.decode<Action>(contents.actions, version) else fail :unreadable_actions
   model = Model.restore(Keys { states, actions }, contents.model)
   planner = Planner.restore(contents.planner, model) else fail :damaged
   if contents.cut_short.any(state => Int(state) >= model.state_count()) { fail :damaged }
@@ -659,9 +654,9 @@ internal spec fn Learner.remembers_the_same(self, other: Learner<State, Action>)
     and @cut_short == other.cut_short
 }
 
-spec fn SavedLearner.is_written_as(self, saved: [u8]) -> Bool {
+spec fn SavedLearner.is_written_as(self, saved: [u8], version: u8) -> Bool {
   any encoded: List<u8> {
-    bytes.spells(encoded, self) and envelope.wraps(saved, encoded)
+    bytes.spells(encoded, self) and envelope.wraps(saved, version, encoded)
   }
 }
 

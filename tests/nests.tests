@@ -15,6 +15,7 @@ pub type Nest<T: Key + Copy + Owned> =
   | marked(Marked<T>)
   | indexed(Indexed<T>)
   | deeper(List<Nest<T>>)
+
 pub Nest<T: Bytes<For>> is Bytes
 
 pub data Record<T: Key + Copy + Owned> { value: T, rarely: T??, rest: List<Nest<T>> }
@@ -52,8 +53,11 @@ fn change<Old: Key + Copy + Owned, New: Key + Copy + Owned>(
     :record(record) => :record(try change_record(record, meant))
     :rows(records) => :rows(try change_all(records, record => change_record(record, meant)))
     :marked(marked) => :marked(Marked { value: try meant(marked.value) })
-    :indexed(Indexed { member, index, value }) =>
-      :indexed(Indexed { member: try meant(member), index: try meant(index), value: try meant(value) })
+    :indexed(Indexed { member, index, value }) => :indexed(Indexed {
+      member: try meant(member),
+      index: try meant(index),
+      value: try meant(value),
+    })
     :deeper(nests) => :deeper(try change_all(nests, inner => change(inner, meant)))
   }
 
@@ -96,8 +100,10 @@ fn with_action<T: Key + Copy + Owned>(action: T, is_reported: Bool) -> Learner<I
 }
 
 // A learner that met `value` restores as one that met `meant`, or is refused if that's none.
-pub fn expect_restored<Old: Key + Copy + Owned + Bytes<Anywhere>,
-    New: Key + Copy + Owned + Bytes<Anywhere>>(value: Old, meant: New?) {
+pub fn expect_restored<Old: Key + Copy + Owned + Bytes<Anywhere>, New: Key + Copy + Owned + Bytes<Anywhere>>(
+  value: Old,
+  meant: New?,
+) {
   for is_reported in [true, false] {
     as_state = with_state(value, is_reported).save()
     as_action = with_action(value, is_reported).save()
@@ -111,14 +117,18 @@ pub fn expect_restored<Old: Key + Copy + Owned + Bytes<Anywhere>,
   }
 }
 
-fn expect_same<State: Key + Copy + Owned + Bytes<Anywhere>,
-    Action: Key + Copy + Owned + Bytes<Anywhere>>(restored: Learner<State, Action>, meant: Learner<State, Action>) {
+fn expect_same<State: Key + Copy + Owned + Bytes<Anywhere>, Action: Key + Copy + Owned + Bytes<Anywhere>>(
+  restored: Learner<State, Action>,
+  meant: Learner<State, Action>,
+) {
   expect restored.reported() == meant.reported()
   expect restored.save() == meant.save()
 }
 
 // The same, where `meant` says what each value inside the nest should become.
-pub fn expect_restored_inside<Old: Key + Copy + Owned + Bytes<Anywhere>,
-    New: Key + Copy + Owned + Bytes<Anywhere>>(nest: Nest<Old>, meant: fn(Old) -> New?) {
+pub fn expect_restored_inside<Old: Key + Copy + Owned + Bytes<Anywhere>, New: Key + Copy + Owned + Bytes<Anywhere>>(
+  nest: Nest<Old>,
+  meant: fn(Old) -> New?,
+) {
   expect_restored(nest, change(nest, meant))
 }

@@ -101,13 +101,13 @@ test "a save's size follows what's known, and not the number of reports" {
 // Users have saves like this one, so don't make it again if the format changes.
 const version_1: [u8] = embed "version_1.save"
 
-test "the same calls still give the first version's bytes, and those still restore" {
+test "the first version's bytes still restore as the learner that made them" {
   var learner = seen_the_hall()
   _ = learner.recommend(:hall, [:green, :blue])
   _ = learner.recommend(:hall, [:red])
   learner.observe(:porch, :enter, 0.0, :cut_short(:hall))
   learner.plan(1)
-  expect learner.save() == version_1
+  expect learner.save() == Learner<Place, Move>.restore(version_1).save()
 
   learner = Learner<Place, Move>.restore(version_1)
   _ = learner.recommend(:hall, [])
