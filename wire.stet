@@ -1,0 +1,116 @@
+// Walks through values in Stet's binary format without knowing their types (`stet doc
+// BYTES.binary`). `bytes.Tree` won't do, since it forgets how lists were packed, and so can't be
+// written back.
+
+import cursor { Cursor }
+
+pub data Malformed {}
+
+// The number that's written for the name of a field or a case. Two names can have the same one.
+pub type NameNumber = u16
+
+pub type Kind =
+  | list
+  // Each name takes two bytes.
+  | record(names: [u8])
+  // A list of records, which has their names just once.
+  | rows(count: Size, names: [u8])
+  | case(NameNumber)
+  | other
+
+// All of a value, apart from the values inside it, which follow.
+pub data Head { kind: Kind, value_count: Size = 0 }
+
+// The top three bits of a value's first byte.
+const bytes_tag: u8 = 64
+const list_tag: u8 = 96
+const record_tag: u8 = 128
+const rows_tag: u8 = 160
+const case_tag: u8 = 192
+
+// A larger number follows the first byte, which then says how many bytes it takes.
+const max_short_number = 23
+
+const none_byte: u8 = 224
+
+internal fn read_head(edit input: Cursor) -> Head fails Malformed | cursor.Error {
+  claim input.remaining() <= (old input).remaining()
+  claim if succeeds { input.remaining() < (old input).remaining() }
+
+  first = input.u8()
+  if first >= none_byte {
+    size = match first {
+      wire.none_byte => 0
+      225 => 4
+      226 => 8
+      else => (packed_width(first) else fail Malformed {}) * read_count(edit input)
+    }
+
+    _ = input.bytes(size)
+    return Head { kind: :other }
+  }
+
+  number = read_number(first, edit input)
+  if first < bytes_tag { return Head { kind: :other } }
+  count = Size.of(number) else fail Malformed {}
+  match first & 224 {
+    wire.list_tag => Head { kind: :list, value_count: count }
+    wire.record_tag => Head { kind: :record(input.bytes(2 * count)), value_count: count }
+    wire.rows_tag => {
+      field_count = read_count(edit input)
+
+      // Rows with no fields would take no bytes, so a forgery could have any number of them.
+      if field_count == 0 { fail Malformed {} }
+      value_count = Size.of(i128(count) * field_count) else fail Malformed {}
+      Head { kind: :rows(count, input.bytes(2 * field_count)), value_count }
+    }
+    wire.case_tag => Head { kind: :case(input.le16()), value_count: count }
+    else => {
+      _ = input.bytes(count)
+      Head { kind: :other }
+    }
+  }
+}
+
+// How many bytes each number takes, in a packed list that begins with this byte.
+table packed_width(first: u8) -> Int? {
+  236               => 1
+  233 or 237        => 2
+  234 or 238 or 240 => 4
+  235 or 239 or 241 => 8
+  else              => none
+}
+
+fn read_count(edit input: Cursor) -> Size {
+  claim input.remaining() <= (old input).remaining()
+
+  first = input.u8()
+  if first > 31 { fail Malformed {} }
+  Size.of(read_number(first, edit input)) else fail Malformed {}
+}
+
+fn read_number(first: u8, edit input: Cursor) -> u64 {
+  claim input.remaining() <= (old input).remaining()
+
+  short = first & 31
+  if short <= max_short_number {
+    short
+  } else {
+    little_endian(input.bytes(short - max_short_number))
+  }
+}
+
+fn little_endian(digits: [u8]) -> u64 {
+  var number: u64 = 0
+  for digit in reverse digits { number = (number <<% 8) | digit }
+  number
+}
+
+internal fn skip_values(edit input: Cursor, count: Size) fails Malformed | cursor.Error {
+  var left: Size = count
+  while left > 0 {
+    decreases input.remaining()
+
+    left = Size.of(left - 1 + read_head(edit input).value_count) else fail Malformed {}
+  }
+}
