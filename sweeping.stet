@@ -493,6 +493,9 @@ data SavedLearner is Bytes {
   // types can be told from a damaged one.
   states: List<u8>,
   actions: List<u8>,
+  // Version 1 has no outlines.
+  state_outline: List<u8> = [],
+  action_outline: List<u8> = [],
   model: SavedModel,
   planner: SavedPlanner,
   cut_short: List<StateId>,
@@ -512,6 +515,8 @@ pub fn Learner.save<State: Bytes<Anywhere>, Action: Bytes<Anywhere>>(self) -> Li
         and states == contents.states
         and user_values.encode(keys.actions) returns actions
         and actions == contents.actions
+        and contents.state_outline == user_values.encoded_outline<State>
+        and contents.action_outline == user_values.encoded_outline<Action>
     }
   }
 
@@ -519,6 +524,8 @@ pub fn Learner.save<State: Bytes<Anywhere>, Action: Bytes<Anywhere>>(self) -> Li
   contents = SavedLearner {
     states: user_values.encode(keys.states),
     actions: user_values.encode(keys.actions),
+    state_outline: user_values.encoded_outline<State>,
+    action_outline: user_values.encoded_outline<Action>,
     model,
     planner: @planner.save(),
     cut_short: @cut_short.keys(),
@@ -535,16 +542,19 @@ pub fn Learner.restore<State: Bytes<Anywhere>, Action: Bytes<Anywhere>>(
   claim every written: SavedLearner, format: u8, keys: Keys<State, Action> {
     if succeeds
         and written.is_written_as(saved, format)
-        and user_values.decode<State>(written.states, format) == keys.states
-        and user_values.decode<Action>(written.actions, format) == keys.actions {
+        and user_values.decode<State>(written.states, written.state_outline, format) == keys.states
+        and user_values.decode<Action>(written.actions, written.action_outline, format)
+          == keys.actions {
       result.is_saved_as(keys, written)
     }
   }
 
   (version, encoded) = envelope.unwrap(saved)
   contents = bytes.try_decode<SavedLearner>(encoded) else fail :damaged
-  states = user_values.decode<State>(contents.states, version) else fail :unreadable_states
-  actions = user_values.decode<Action>(contents.actions, version) else fail :unreadable_actions
+  states = user_values.decode<State>(contents.states, contents.state_outline, version)
+    else fail :unreadable_states
+  actions = user_values.decode<Action>(contents.actions, contents.action_outline, version)
+    else fail :unreadable_actions
   model = Model.restore(Keys { states, actions }, contents.model)
   planner = Planner.restore(contents.planner, model) else fail :damaged
   if contents.cut_short.any(state => Int(state) >= model.state_count()) { fail :damaged }

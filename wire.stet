@@ -33,7 +33,7 @@ const max_short_number = 23
 
 const none_byte: u8 = 224
 
-internal fn read_head(edit input: Cursor) -> Head fails Malformed | cursor.Error {
+fn read_head(edit input: Cursor) -> Head {
   claim input.remaining() <= (old input).remaining()
   claim if succeeds { input.remaining() < (old input).remaining() }
 
@@ -106,11 +106,27 @@ fn little_endian(digits: [u8]) -> u64 {
   number
 }
 
-internal fn skip_values(edit input: Cursor, count: Size) fails Malformed | cursor.Error {
+// Returns the bytes of that many whole values.
+internal fn read_values(edit input: Cursor, count: Size) -> [u8] {
+  start = input.rest
   var left: Size = count
   while left > 0 {
+    invariant input.remaining() <= start.size
     decreases input.remaining()
 
     left = Size.of(left - 1 + read_head(edit input).value_count) else fail Malformed {}
   }
+
+  start[..start.size - input.remaining()]
+}
+
+internal fn copy_values(edit input: Cursor, edit output: List<u8>, count: Size) {
+  output.extend(read_values(edit input, count))
+}
+
+internal fn copy_head(edit input: Cursor, edit output: List<u8>) -> Head {
+  start = input.rest
+  head = read_head(edit input)
+  output.extend(start[..start.size - input.remaining()])
+  head
 }

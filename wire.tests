@@ -11,7 +11,7 @@ type Sample is Bytes =
   | records(Point, List<Point>)
   | several(List<Sample>)
 
-test "skipping a value stops just after it, and fails if it's cut off" (
+test "reading a value stops just after it, and fails if it's cut off" (
   sample: Sample,
   after: List<u8>,
 ) {
@@ -19,12 +19,12 @@ test "skipping a value stops just after it, and fails if it's cut off" (
   bytes.encode_deep_to(sample, edit encoded)
   whole = encoded + after
   var input = cursor.new(whole)
-  skip_values(edit input, 1)
+  expect read_values(edit input, 1) == encoded
   expect input.rest == after
 
   for size in 0..encoded.size {
     var cut = cursor.new(encoded[..size])
-    expect skip_values(edit cut, 1) fails cursor.Error(_)
+    expect read_values(edit cut, 1) fails cursor.Error(_)
   }
 }
 

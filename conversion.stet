@@ -1,0 +1,115 @@
+// Rewrites the bytes of a value of the type that was saved, so that the user's type now reads them
+// as the value that was meant.
+//
+// This only sees to what Stet's reader can't tell from the bytes. It copies all else as it is, and
+// the reader then fills in defaults, runs upgrades and refuses what doesn't fit.
+
+import cursor { Cursor }
+import ./outline { Case, Codes, Form, FormId, Outline, Record }
+import ./wire
+
+// A type can contain itself 256 times over, with several lists or tuples in between.
+const max_nesting = 4096
+
+data Unreadable {}
+
+type Converter { saved: [Form], now: [Form] }
+
+// Returns none if the value has no counterpart, or was forged.
+internal fn convert(encoded: [u8], saved: Outline, now: Outline) -> List<u8>? {
+  converter = Converter { saved: saved.forms, now: now.forms }
+  var input = cursor.new(encoded), output = List<u8>()
+  converter.value(edit input, edit output, saved.root, now.root) catch _ { return none }
+  if input.is_at_end() { output } else { none }
+}
+
+fn Converter.value(
+  self,
+  edit input: Cursor,
+  edit output: List<u8>,
+  saved_id: FormId,
+  now_id: FormId,
+) {
+  max_depth max_nesting
+
+  (saved, now) = @forms(saved_id, now_id)
+  if saved is :coded(saved_codes) and now is :coded(now_codes) {
+    return convert_code(edit input, edit output, saved_codes, now_codes)
+  }
+
+  head = wire.copy_head(edit input, edit output)
+  match (head.kind, saved, now) {
+    (:list, :items(saved_items), :items(now_items)) => {
+      for at in 0..head.value_count {
+        @value(edit input, edit output, item(saved_items, at), item(now_items, at))
+      }
+    }
+    (:rows(count, names), :items(saved_items), :items(now_items)) => {
+      for at in 0..count {
+        @record(edit input, edit output, names, item(saved_items, at), item(now_items, at))
+      }
+    }
+    (:record(names), _, _) => @record(edit input, edit output, names, saved_id, now_id)
+    (:case(number), :variant(saved_variant), :variant(now_variant))
+        if saved_variant.cases.get(number) is some(saved_case)
+          and now_variant.cases.get(number) is some(now_case) => {
+      if saved_case.name != now_case.name { fail Unreadable {} }
+      for at in 0..head.value_count {
+        saved_field = saved_case.fields.get(at) else fail Unreadable {}
+        now_field = now_case.fields.get(at) else fail Unreadable {}
+        @value(edit input, edit output, saved_field.form, now_field.form)
+      }
+    }
+    else => wire.copy_values(edit input, edit output, head.value_count)
+  }
+}
+
+// Returns the saved form, and the one that it's first read as, before any upgrades.
+fn Converter.forms(self, saved_id: FormId, now_id: FormId) -> (read Form, read Form) {
+  saved = @saved.get(saved_id) else fail Unreadable {}
+  version = if saved is :record(record) { record.version } else { 1 }
+  var id = now_id
+  for _ in @now {
+    some(:record(Record { version: later, before: some(before), .. })) = @now.get(id) else break
+    if later <= version { break }
+    id = before
+  }
+
+  (saved, @now.get(id) else fail Unreadable {})
+}
+
+fn item(items: [FormId], at: Size) -> FormId {
+  if items.is_empty() { fail Unreadable {} }
+  items[at % items.size]
+}
+
+fn Converter.record(
+  self,
+  edit input: Cursor,
+  edit output: List<u8>,
+  names: [u8],
+  saved_id: FormId,
+  now_id: FormId,
+) {
+  (:record(saved), :record(now)) =
+    @forms(saved_id, now_id) else return wire.copy_values(edit input, edit output, names.size / 2)
+  for at in 0..names.size / 2 {
+    number = names.le16(2 * at) else never
+    if saved.fields.get(number) is some(saved_field) and now.fields.get(number) is some(now_field) {
+      if saved_field.name != now_field.name { fail Unreadable {} }
+      @value(edit input, edit output, saved_field.form, now_field.form)
+    } else {
+      // Only a type with an Unknown writes or reads a field that it doesn't have.
+      wire.copy_values(edit input, edit output, 1)
+    }
+  }
+}
+
+// A case that's gone was renamed if a new one has its code, and was otherwise removed.
+fn convert_code(edit input: Cursor, edit output: List<u8>, saved: Codes, now: Codes) {
+  code = wire.read_values(edit input, 1)
+  name = saved.names.get(code) else return output.extend(code)
+  if now.codes.get(name) is some(new_code) { return output.extend(new_code) }
+  if now.names.get(code) is some(new_name) and saved.codes.has(new_name) { fail Unreadable {} }
+  output.extend(code)
+}
