@@ -5,7 +5,7 @@
 // the reader then fills in defaults, runs upgrades and refuses what doesn't fit.
 
 import cursor { Cursor }
-import ./outline { Case, Codes, Form, FormId, Outline, Record }
+import ./outline { CaseValue, Codes, Form, FormId, Outline, Record }
 import ./wire
 
 // A type can contain itself 256 times over, with several lists or tuples in between.
@@ -37,30 +37,38 @@ fn Converter.value(
     return convert_code(edit input, edit output, saved_codes, now_codes)
   }
 
-  head = wire.copy_head(edit input, edit output)
+  head = wire.read_head(edit input)
   match (head.kind, saved, now) {
     (:list, :items(saved_items), :items(now_items)) => {
+      output.extend(head.encoded)
       for at in 0..head.value_count {
         @value(edit input, edit output, item(saved_items, at), item(now_items, at))
       }
     }
     (:rows(count, names), :items(saved_items), :items(now_items)) => {
+      output.extend(head.encoded)
       for at in 0..count {
         @record(edit input, edit output, names, item(saved_items, at), item(now_items, at))
       }
     }
-    (:record(names), _, _) => @record(edit input, edit output, names, saved_id, now_id)
+    (:record(names), _, _) => {
+      output.extend(head.encoded)
+      @record(edit input, edit output, names, saved_id, now_id)
+    }
     (:case(number), :variant(saved_variant), :variant(now_variant))
         if saved_variant.cases.get(number) is some(saved_case)
           and now_variant.cases.get(number) is some(now_case) => {
-      if saved_case.name != now_case.name { fail Unreadable {} }
-      for at in 0..head.value_count {
-        saved_field = saved_case.fields.get(at) else fail Unreadable {}
-        now_field = now_case.fields.get(at) else fail Unreadable {}
-        @value(edit input, edit output, saved_field.form, now_field.form)
+      if saved_case.name != now_case.name or saved_case.values.size != head.value_count {
+        fail Unreadable {}
       }
+
+      wire.put_case_head(edit output, number, now_case.values.size)
+      @case(edit input, edit output, saved_case.values, now_case.values, now_variant.removed)
     }
-    else => wire.copy_values(edit input, edit output, head.value_count)
+    else => {
+      output.extend(head.encoded)
+      wire.copy_values(edit input, edit output, head.value_count)
+    }
   }
 }
 
@@ -103,6 +111,72 @@ fn Converter.record(
       wire.copy_values(edit input, edit output, 1)
     }
   }
+}
+
+fn Converter.case(
+  self,
+  edit input: Cursor,
+  edit output: List<u8>,
+  saved: [CaseValue],
+  now: [CaseValue],
+  removed: [Text],
+) {
+  sources = find_sources(saved, now, removed)
+  var converted = List<List<u8>>()
+  for value in saved {
+    var encoded = List<u8>()
+    if now.first_where(other => sources.get(other.position) == value.position) is some(target) {
+      @value(edit input, edit encoded, value.form, target.form)
+    } else {
+      _ = wire.read_values(edit input, 1)
+    }
+
+    converted.push(encoded)
+  }
+
+  for value in now {
+    if sources.get(value.position) is some(source) {
+      output.extend(converted.get(source) else fail Unreadable {})
+    } else {
+      output.push(wire.none_byte)
+    }
+  }
+}
+
+// Returns the saved position for each position that a case now has, apart from its new optional
+// fields. Fails if any other has no saved value, or if a saved value has no place and wasn't
+// removed.
+fn find_sources(saved: [CaseValue], now: [CaseValue], removed: [Text]) -> Map<Int, Int> {
+  var sources = Map<Int, Int>(), unplaced = List<CaseValue>()
+  for value in saved {
+    if value.name is not none
+        and now.first_where(other => other.name == value.name) is some(target) {
+      sources[target.position] = value.position
+    } else if not removed.any(name => value.name == name) {
+      unplaced.push(value)
+    }
+  }
+
+  var vacant = now.filter(value => not sources.has(value.position))
+  for _ in unplaced.size..vacant.size {
+    added = vacant.find_last_where(value => value.name is not none and value.is_optional)
+    _ = vacant.remove(added else fail Unreadable {})
+  }
+
+  // The unnamed values keep their order. One can also gain or lose a name, if it doesn't move.
+  for at, value in unplaced {
+    target = vacant.get(at) else fail Unreadable {}
+    is_same = match (value.name, target.name) {
+      (none, none) => true
+      (some(_), some(_)) => false
+      else => value.position == target.position
+    }
+
+    if not is_same { fail Unreadable {} }
+    sources[target.position] = value.position
+  }
+
+  sources
 }
 
 // A case that's gone was renamed if a new one has its code, and was otherwise removed.

@@ -28,10 +28,11 @@ pub data Record { fields: Map<NameNumber, Field>, version: Int, before: FormId? 
 // A name is the one that's saved, which `as` may have given.
 pub data Field { name: Text, form: FormId }
 
-pub data Variant { cases: Map<NameNumber, Case> }
+// `removed` has the names of cases, and of their fields.
+pub data Variant { cases: Map<NameNumber, Case>, removed: List<Text> }
 
-// An unnamed value's name is empty.
-pub data Case { name: Text, fields: List<Field> }
+pub data Case { name: Text, values: List<CaseValue> }
+pub data CaseValue { position: Int, name: Text?, form: FormId, is_optional: Bool }
 
 // The cases of a variant that has `written_as`, by the bytes of their codes and by their names.
 pub data Codes { names: Map<List<u8>, Text>, codes: Map<Text, List<u8>> }
@@ -100,15 +101,21 @@ fn Builder.variant(edit self, variant: format.Variant) -> Variant {
   var cases = Map<NameNumber, Case>()
   for case in variant.cases {
     if case.role is not :value { continue }
-    var fields = List<Field>()
+    var values = List<CaseValue>()
     for at, value in case.values {
-      fields.push(Field { name: case.labels.get(at) else "", form: @add(value) })
+      name: Text? = if case.labels.get(at) is some(label) and label != "" { label } else { none }
+      values.push(CaseValue {
+        position: at,
+        name,
+        form: @add(value),
+        is_optional: value is :optional(_),
+      })
     }
 
-    cases[bytes.number_of_name(case.name)] = Case { name: case.name, fields }
+    cases[bytes.number_of_name(case.name)] = Case { name: case.name, values }
   }
 
-  Variant { cases }
+  Variant { cases, removed: variant.removed }
 }
 
 fn Codes.of(variant: format.Variant) -> Codes {

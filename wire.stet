@@ -2,6 +2,7 @@
 // BYTES.binary`). `bytes.Tree` won't do, since it forgets how lists were packed, and so can't be
 // written back.
 
+import bytes
 import cursor { Cursor }
 
 pub data Malformed {}
@@ -19,7 +20,7 @@ pub type Kind =
   | other
 
 // All of a value, apart from the values inside it, which follow.
-pub data Head { kind: Kind, value_count: Size = 0 }
+pub data Head { kind: Kind, value_count: Size, encoded: [u8] }
 
 // The top three bits of a value's first byte.
 const bytes_tag: u8 = 64
@@ -31,9 +32,16 @@ const case_tag: u8 = 192
 // A larger number follows the first byte, which then says how many bytes it takes.
 const max_short_number = 23
 
-const none_byte: u8 = 224
+internal const none_byte: u8 = 224
 
-fn read_head(edit input: Cursor) -> Head {
+internal fn read_head(edit input: Cursor) -> Head {
+  start = input.rest
+  (kind, value_count) = read_kind(edit input)
+  Head { kind, value_count, encoded: start[..start.size - input.remaining()] }
+}
+
+// Reads a head, and also returns how many values follow it.
+fn read_kind(edit input: Cursor) -> (Kind, Size) {
   claim input.remaining() <= (old input).remaining()
   claim if succeeds { input.remaining() < (old input).remaining() }
 
@@ -47,27 +55,27 @@ fn read_head(edit input: Cursor) -> Head {
     }
 
     _ = input.bytes(size)
-    return Head { kind: :other }
+    return (:other, 0)
   }
 
   number = read_number(first, edit input)
-  if first < bytes_tag { return Head { kind: :other } }
+  if first < bytes_tag { return (:other, 0) }
   count = Size.of(number) else fail Malformed {}
   match first & 224 {
-    wire.list_tag => Head { kind: :list, value_count: count }
-    wire.record_tag => Head { kind: :record(input.bytes(2 * count)), value_count: count }
+    wire.list_tag => (:list, count)
+    wire.record_tag => (:record(input.bytes(2 * count)), count)
     wire.rows_tag => {
       field_count = read_count(edit input)
 
       // Rows with no fields would take no bytes, so a forgery could have any number of them.
       if field_count == 0 { fail Malformed {} }
       value_count = Size.of(i128(count) * field_count) else fail Malformed {}
-      Head { kind: :rows(count, input.bytes(2 * field_count)), value_count }
+      (:rows(count, input.bytes(2 * field_count)), value_count)
     }
-    wire.case_tag => Head { kind: :case(input.le16()), value_count: count }
+    wire.case_tag => (:case(input.le16()), count)
     else => {
       _ = input.bytes(count)
-      Head { kind: :other }
+      (:other, 0)
     }
   }
 }
@@ -114,7 +122,7 @@ internal fn read_values(edit input: Cursor, count: Size) -> [u8] {
     invariant input.remaining() <= start.size
     decreases input.remaining()
 
-    left = Size.of(left - 1 + read_head(edit input).value_count) else fail Malformed {}
+    left = Size.of(left - 1 + read_kind(edit input).1) else fail Malformed {}
   }
 
   start[..start.size - input.remaining()]
@@ -124,9 +132,14 @@ internal fn copy_values(edit input: Cursor, edit output: List<u8>, count: Size) 
   output.extend(read_values(edit input, count))
 }
 
-internal fn copy_head(edit input: Cursor, edit output: List<u8>) -> Head {
-  start = input.rest
-  head = read_head(edit input)
-  output.extend(start[..start.size - input.remaining()])
-  head
+internal fn put_case_head(edit output: List<u8>, name: NameNumber, value_count: Size) {
+  put_number(edit output, case_tag, u64(value_count))
+  output.put_le16(name)
+}
+
+fn put_number(edit output: List<u8>, tag: u8, number: u64) {
+  // An integer from 0 up is written as a number whose tag is 0.
+  start = output.size
+  bytes.encode_to(number, edit output)
+  if edit output.get(start) is some(first) { first |= tag }
 }
