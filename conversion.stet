@@ -4,6 +4,7 @@
 // This only sees to what Stet's reader can't tell from the bytes. It copies all else as it is, and
 // the reader then fills in defaults, runs upgrades and refuses what doesn't fit.
 
+import bytes
 import cursor { Cursor }
 import ./outline { CaseValue, Codes, Form, FormId, Outline, Record }
 import ./wire
@@ -39,6 +40,18 @@ fn Converter.value(
 
   head = wire.read_head(edit input)
   match (head.kind, saved, now) {
+    (:unsigned, :integer, :wide_integer) => {
+      // This is its high and low words. A negative number is read as it is, if it fits.
+      wire.put_list_head(edit output, 2)
+      bytes.encode_to(0, edit output)
+      output.extend(head.encoded)
+    }
+    (:packed(packed), :items([saved_item]), :items([now_item]))
+        if @needs_unpacking(saved_item, now_item) => {
+      unpacked = packed.unpack()
+      var list = cursor.new(unpacked)
+      @value(edit list, edit output, saved_id, now_id)
+    }
     (:list, :items(saved_items), :items(now_items)) => {
       output.extend(head.encoded)
       for at in 0..head.value_count {
@@ -84,6 +97,11 @@ fn Converter.forms(self, saved_id: FormId, now_id: FormId) -> (read Form, read F
   }
 
   (saved, @now.get(id) else fail Unreadable {})
+}
+
+// Returns whether integers have been widened or upgraded to a type whose lists aren't packed.
+fn Converter.needs_unpacking(self, saved_id: FormId, now_id: FormId) -> Bool {
+  @saved.get(saved_id) is some(:integer) and @now.get(now_id) is some(:wide_integer | :record(_))
 }
 
 fn item(items: [FormId], at: Size) -> FormId {

@@ -20,6 +20,10 @@ pub type Form is Bytes =
   | record(Record)
   | variant(Variant)
   | coded(Codes)
+  // Of up to 64 bits.
+  | integer
+  // An i128 or a U128.
+  | wide_integer
   | other
 
 // `fields` includes the removed ones. `before` is what its `upgrade` takes.
@@ -68,6 +72,8 @@ fn Builder.form(edit self, written: Written) -> Form {
   match unwrap(written) {
     :named(at) =>
       @declared_form(@declared.get(at) else panic("a layout has each type that it names"))
+    :int | :uint | :within(_, _) => :integer
+    :bytes | :byte_array(_) => :items([@add(:int)])
     :list(item, _) | :array(item, _, _) | :set(item) => :items([@add(item)])
     :map(key, value, _, _) => :items([@add(key), @add(value)])
     :tuple(parts) => :items(parts.map(part => @add(part)))
@@ -76,6 +82,7 @@ fn Builder.form(edit self, written: Written) -> Form {
 }
 
 fn Builder.declared_form(edit self, type: Declared) -> Form {
+  if type.full_name is "i128" | "std/u128.U128" { return :wide_integer }
   match type.laid {
     :record(record) => :record(@record(record))
     :variant(variant) => :variant(@variant(variant))

@@ -11,6 +11,9 @@ pub data Malformed {}
 pub type NameNumber = u16
 
 pub type Kind =
+  // An integer from 0 up.
+  | unsigned
+  | packed(Packed)
   | list
   // Each name takes two bytes.
   | record(names: [u8])
@@ -19,10 +22,16 @@ pub type Kind =
   | case(NameNumber)
   | other
 
+// A list of integers that each take `width` bytes. Text is written as one too.
+pub type Packed { width: Width, is_signed: Bool, numbers: [u8] }
+
+type Width = Int where 1 <= it <= 8
+
 // All of a value, apart from the values inside it, which follow.
 pub data Head { kind: Kind, value_count: Size, encoded: [u8] }
 
 // The top three bits of a value's first byte.
+const negative_tag: u8 = 32
 const bytes_tag: u8 = 64
 const list_tag: u8 = 96
 const record_tag: u8 = 128
@@ -46,19 +55,9 @@ fn read_kind(edit input: Cursor) -> (Kind, Size) {
   claim if succeeds { input.remaining() < (old input).remaining() }
 
   first = input.u8()
-  if first >= none_byte {
-    size = match first {
-      wire.none_byte => 0
-      225 => 4
-      226 => 8
-      else => (packed_width(first) else fail Malformed {}) * read_count(edit input)
-    }
-
-    _ = input.bytes(size)
-    return (:other, 0)
-  }
-
+  if first >= none_byte { return (read_special(first, edit input), 0) }
   number = read_number(first, edit input)
+  if first < negative_tag { return (:unsigned, 0) }
   if first < bytes_tag { return (:other, 0) }
   count = Size.of(number) else fail Malformed {}
   match first & 224 {
@@ -73,27 +72,39 @@ fn read_kind(edit input: Cursor) -> (Kind, Size) {
       (:rows(count, input.bytes(2 * field_count)), value_count)
     }
     wire.case_tag => (:case(input.le16()), count)
-    else => {
-      _ = input.bytes(count)
-      (:other, 0)
-    }
+    else => (:packed(Packed { width: 1, is_signed: false, numbers: input.bytes(count) }), 0)
   }
 }
 
-// How many bytes each number takes, in a packed list that begins with this byte.
-table packed_width(first: u8) -> Int? {
-  236               => 1
-  233 or 237        => 2
-  234 or 238 or 240 => 4
-  235 or 239 or 241 => 8
-  else              => none
+// Reads the rest of a none, a float or a packed list.
+fn read_special(first: u8, edit input: Cursor) -> Kind {
+  claim input.remaining() <= (old input).remaining()
+
+  if first == none_byte { return :other }
+  width = number_width(first) else fail Malformed {}
+  count = if first is 225 | 226 { 1 } else { read_count(edit input) }
+  numbers = input.bytes(count * width)
+  if first is 233..=239 {
+    :packed(Packed { width, is_signed: first >= 236, numbers })
+  } else {
+    :other
+  }
+}
+
+// How many bytes each number takes, in a float or a packed list that begins with this byte.
+table number_width(first: u8) -> Width? {
+  236                      => 1
+  233 or 237               => 2
+  225 or 234 or 238 or 240 => 4
+  226 or 235 or 239 or 241 => 8
+  else                     => none
 }
 
 fn read_count(edit input: Cursor) -> Size {
   claim input.remaining() <= (old input).remaining()
 
   first = input.u8()
-  if first > 31 { fail Malformed {} }
+  if first >= negative_tag { fail Malformed {} }
   Size.of(read_number(first, edit input)) else fail Malformed {}
 }
 
@@ -130,6 +141,26 @@ internal fn read_values(edit input: Cursor, count: Size) -> [u8] {
 
 internal fn copy_values(edit input: Cursor, edit output: List<u8>, count: Size) {
   output.extend(read_values(edit input, count))
+}
+
+// Returns the same integers as an ordinary list.
+internal fn Packed.unpack(self) -> List<u8> {
+  var output = List<u8>()
+  put_list_head(edit output, @numbers.size / @width)
+  for digits in @numbers.chunks(@width) {
+    if @is_signed and digits.last() is some(128..=255) {
+      // A negative n is written as -1 - n, which has each of its bits flipped.
+      put_number(edit output, negative_tag, little_endian(digits.map(digit => ~digit)))
+    } else {
+      bytes.encode_to(little_endian(digits), edit output)
+    }
+  }
+
+  output
+}
+
+internal fn put_list_head(edit output: List<u8>, count: Size) {
+  put_number(edit output, list_tag, u64(count))
 }
 
 internal fn put_case_head(edit output: List<u8>, name: NameNumber, value_count: Size) {
