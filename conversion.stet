@@ -9,8 +9,9 @@ import cursor { Cursor }
 import ./outline { CaseValue, Codes, Form, FormId, Outline, Record }
 import ./wire
 
-// A type can contain itself 256 times over, with several lists or tuples in between.
-const max_nesting = 4096
+// This is as deep as is proved to fit on the stack. A real value has at most 256 levels of a type
+// that contains itself, so it leaves room for six lists or tuples in each.
+const max_nesting = 1999
 
 data Unreadable {}
 
@@ -201,7 +202,12 @@ fn find_sources(saved: [CaseValue], now: [CaseValue], removed: [Text]) -> Map<In
 fn convert_code(edit input: Cursor, edit output: List<u8>, saved: Codes, now: Codes) {
   code = wire.read_values(edit input, 1)
   name = saved.names.get(code) else return output.extend(code)
-  if now.codes.get(name) is some(new_code) { return output.extend(new_code) }
-  if now.names.get(code) is some(new_name) and saved.codes.has(new_name) { fail Unreadable {} }
+
+  // A lookup would hash the name for each value, and a forged name can be of any length.
+  for now_name, now_code in now.codes {
+    if now_name == name { return output.extend(now_code) }
+  }
+
+  if now.names.get(code) is some(now_name) and saved.codes.has(now_name) { fail Unreadable {} }
   output.extend(code)
 }

@@ -54,6 +54,8 @@ type Builder { declared: [Declared], unnamed: List<Form> = [] }
 fn Builder.add(edit self, written: Written) -> FormId {
   inner = unwrap(written)
   if inner is :named(at) { return at }
+
+  // allow(may-not-terminate): It stops at declared types, and only runs when a program is built.
   form = @form(inner)
   @unnamed.push(form)
   @declared.size + @unnamed.size - 1

@@ -36,6 +36,7 @@ fn print_times(name: Str, take learner: Learner<Cell, Cell>) {
   listed = timed("listing", () => learner.reported().size)
   saved = timed("saving", () => learner.save())
   learner = Learner.new()
+  _ = timed("restoring as wider types", () => Learner<(i128, i128), Cell>.restore(saved))
   learner = timed("restoring", () => Learner<Cell, Cell>.restore(saved))
   if learner.save() != saved { panic("the restored learner differs") }
   Console.print("  {listed.with_commas()} states in {saved.size.with_commas()} bytes")

@@ -21,6 +21,7 @@ fn main() {
   if restored.save() != saved { panic("the restored learner differs") }
   if restored.backlog() != state_count { panic("the waiting work differs") }
   if restored.reported().size != state_count { panic("the listing has the wrong size") }
+  if Learner<i128, i128>.restore(saved).tries(7, 7) != 1 { panic("the widened learner differs") }
 
   // Each state's first action has waited long enough to lead, but by less than the margin.
   for state in 1..state_count {

@@ -1,5 +1,6 @@
 // Bytes that were damaged are refused, and those that were forged do no harm.
 
+import bytes { Bytes }
 import crc
 import random
 import sweeping { Learner, Options, RestoreError }
@@ -116,5 +117,33 @@ test "a forgery with a huge count, id or size does no harm" {
       number.le_bytes(),
       whole[at + 1..],
     ]))
+  }
+}
+
+data Crate { weights: List<i16>, label: Text? }
+type Job is Bytes = rest | carry(crates: List<Crate>, then: Job)
+
+data WideCrate { weights: List<i128>, label: Text? }
+type ChangedJob is Bytes = rest | carry(then: ChangedJob, note: Int?, crates: List<WideCrate>)
+
+fn save_job(job: Job) -> List<u8> {
+  var learner = Learner<Job, Int>.new()
+  learner.observe(job, 0, 1.0, :ended)
+  learner.save()
+}
+
+test "a forgery does no harm when the types have changed" (seed: u32) {
+  var rng = random.new(seed)
+  crate = Crate { weights: [-300, 7], label: "tea" }
+  whole = without_checksum(save_job(:carry([crate, crate], :carry([], :rest))))
+  expect Learner<ChangedJob, i128>.restore(with_checksum(whole)).steps() == 1
+  for _ in 0..200 {
+    var forged = copy whole
+    for _ in 0..rng.between(1, 3) {
+      forged[rng.below(whole.size)] = u8(rng.below(if rng.chance(0.5) { 8 } else { 256 }))
+    }
+
+    learner = Learner<ChangedJob, i128>.restore(with_checksum(forged)) catch _ { continue }
+    expect Learner<ChangedJob, i128>.restore(learner.save()).reported() == learner.reported()
   }
 }

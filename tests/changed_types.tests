@@ -2,7 +2,9 @@
 
 import bytes { Bytes }
 import sweeping { Learner }
+import time
 import ./hall { Place, seen_the_hall }
+import ./nests { expect_restored }
 
 type MoreMoves is Bytes = knock | red | green | blue | enter | dig
 type MorePlaces is Bytes = attic | shed(Int) | hall | porch
@@ -87,6 +89,7 @@ test "two actions that now read as one are refused, even if no state has both" {
 }
 
 type Route is Bytes = home | after(Route)
+type NotedRoute is Bytes = after(NotedRoute, note: Text?) | home
 
 test "a type can contain itself, and a save that couldn't be read back is never made" {
   var learner = Learner<Route, Int>.new(), route = Route.home
@@ -95,7 +98,38 @@ test "a type can contain itself, and a save that couldn't be read back is never 
   learner.observe(route, 0, 1.0, :ended)
   if depth <= 255 {
     expect Learner<Route, Int>.restore(learner.save()).tries(route, 0) == 1
+    expect Learner<NotedRoute, Int>.restore(learner.save()).steps() == 1
   } else {
     expect learner.save() fails TooDeep {}
   }
+}
+
+type Maze is Bytes = exit | doors(List<List<List<(Int, List<List<Maze>>)>>>)
+type LargerMaze is Bytes = exit | pit | doors(List<List<List<(Int, List<List<LargerMaze>>)>>>)
+
+test "the deepest value survives a change, with six lists or tuples at each level" {
+  var learner = Learner<Maze, Int>.new(), maze = Maze.exit
+  for _ in 0..255 { maze = :doors([[[(0, [[maze]])]]]) }
+  learner.observe(maze, 0, 1.0, :ended)
+  expect Learner<LargerMaze, Int>.restore(learner.save()).steps() == 1
+}
+
+data Visit is Bytes { place: Place, day: time.Date, guests: u8, route: (Place, Place) }
+
+data LooserVisit is Bytes {
+  place: Box<MorePlaces>?,
+  day: time.Date?,
+  guests: Int?,
+  route: List<MorePlaces>,
+}
+
+test "a value can become optional, or another type that's written alike" {
+  expect_restored<Text, Text?>("hall", some(some("hall")))
+  day = time.Date.read("2027-01-08") else panic("that's a date")
+  expect_restored(Visit { place: :hall, day, guests: 2, route: (:porch, :hall) }, some(LooserVisit {
+    place: Box.of(MorePlaces.hall),
+    day,
+    guests: 2,
+    route: [:porch, :hall],
+  }))
 }
