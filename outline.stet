@@ -41,6 +41,8 @@ pub data CaseValue { position: Int, name: Text?, form: FormId, is_optional: Bool
 // The cases of a variant that has `written_as`, by the bytes of their codes and by their names.
 pub data Codes { names: Map<List<u8>, Text>, codes: Map<Text, List<u8>> }
 
+// This runs as a program is built, and a failure stops the build. It doesn't panic or recurse
+// without a limit, since `stet add` would warn users of those as if they could happen in a call.
 internal fn Outline.of(layout: Layout) -> Outline {
   var builder = Builder { declared: layout.types }
   root = builder.add(layout.root)
@@ -48,14 +50,17 @@ internal fn Outline.of(layout: Layout) -> Outline {
   Outline { root, forms: declared + builder.unnamed }
 }
 
+// How deeply lists, tuples and the like can be written inside each other in one field's type.
+const max_nesting = 256
+
+data MissingType {}
+
 // The declared types keep their positions in the layout, and the forms of the others follow.
 type Builder { declared: [Declared], unnamed: List<Form> = [] }
 
 fn Builder.add(edit self, written: Written) -> FormId {
   inner = unwrap(written)
   if inner is :named(at) { return at }
-
-  // allow(may-not-terminate): It stops at declared types, and only runs when a program is built.
   form = @form(inner)
   @unnamed.push(form)
   @declared.size + @unnamed.size - 1
@@ -63,6 +68,8 @@ fn Builder.add(edit self, written: Written) -> FormId {
 
 // Takes off what leaves no trace in the bytes.
 fn unwrap(written: Written) -> Written {
+  max_depth max_nesting
+
   match written {
     :optional(:optional(inner)) => :tuple([inner])
     :optional(inner) | :boxed(inner) | :frozen(inner) => unwrap(inner)
@@ -71,9 +78,10 @@ fn unwrap(written: Written) -> Written {
 }
 
 fn Builder.form(edit self, written: Written) -> Form {
+  max_depth max_nesting
+
   match unwrap(written) {
-    :named(at) =>
-      @declared_form(@declared.get(at) else panic("a layout has each type that it names"))
+    :named(at) => @declared_form(@declared.get(at) else fail MissingType {})
     :int | :uint | :within(_, _) => :integer
     :bytes | :byte_array(_) => :items([@add(:int)])
     :list(item, _) | :array(item, _, _) | :set(item) => :items([@add(item)])
