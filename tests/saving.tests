@@ -98,21 +98,40 @@ test "a save's size follows what's known, and not the number of reports" {
   expect learner.save().size < 1000
 }
 
-// Users have saves like this one, so don't make it again if the format changes.
+// Users have saves like these, so don't make them again if the format changes.
 const version_1: [u8] = embed "version_1.save"
+const version_2: [u8] = embed "version_2.save"
+const version_2_jobs: [u8] = embed "version_2_jobs.save"
 
-test "the first version's bytes still restore as the learner that made them" {
+test "the same calls still give the second version's bytes, and each version's restore" {
   var learner = seen_the_hall()
   _ = learner.recommend(:hall, [:green, :blue])
   _ = learner.recommend(:hall, [:red])
   learner.observe(:porch, :enter, 0.0, :cut_short(:hall))
   learner.plan(1)
-  expect learner.save() == Learner<Place, Move>.restore(version_1).save()
+  expect learner.save() == version_2
 
-  learner = Learner<Place, Move>.restore(version_1)
+  learner = Learner<Place, Move>.restore(each(version_1, version_2))
+  expect learner.save() == version_2
   _ = learner.recommend(:hall, [])
   settle(edit learner)
   expect_entering(learner, 2.5)
+}
+
+// Between them, these have every form that a save's outline can hold.
+type Job is Bytes = rest | carry(crate: Crate, floor: u8?)
+data Crate { weights: List<u64>, serial: i128, code: Code, label: Text }
+type Code = low | high
+
+Code is Bytes {
+  fn written_as(self) -> Int { Int(self) }
+}
+
+test "a type is still described as the second version described it" {
+  var learner = Learner<Job, Int>.new()
+  crate = Crate { weights: [300], serial: 7, code: :high, label: "tea" }
+  learner.observe(:carry(crate, 2), 0, 9.0, :ended)
+  expect learner.save() == version_2_jobs
 }
 
 const action_count = 3
