@@ -1,25 +1,25 @@
 // How the user's own states and actions are written to a save, and read back.
+//
+// `bytes.encode` and `try_decode` only handle records' versions if the outermost type is marked as
+// saved, so this turns those on by hand. A marked wrapper would do too, but the user's
+// `stet accept` would record it, and then stop them from widening their states.
 
 import bytes { Anywhere, Bytes }
+import format
 import ./conversion
 import ./outline { Outline }
-
-// Records' versions are only written and read if the outermost type is marked as saved. This is
-// always the outermost, so the marks on the user's types make no difference.
-type Versioned<T: Owned> = distinct List<T>
-
-Versioned<T: Bytes<For>> is Bytes {
-  is_saved = true
-  carries = T.unlined
-}
 
 const outline_of<T: Bytes<Anywhere>>: Outline = Outline.of(bytes.layout<List<T>, Anywhere>)
 internal const encoded_outline<T: Bytes<Anywhere>>: List<u8> = bytes.encode(outline_of<T>)
 
-// Unlike `bytes.encode`, this accepts a type that contains itself.
-internal fn encode<T: Owned + Bytes<Anywhere>>(take values: List<T>) -> List<u8> fails TooDeep {
+internal fn encode<T: Bytes<Anywhere>>(values: T) -> List<u8> fails TooDeep {
+  _ = format.to_write<T, bytes.Format<Anywhere>>  // This stops the build if a type lacks its line.
   var encoded = List<u8>()
-  bytes.encode_deep_to(Versioned<T>(values), edit encoded)
+  var out = bytes.Out.onto(edit encoded)
+  out.use_versions()
+  values.put_whole(edit out)
+  out.done()
+  out.back(edit encoded)
   encoded
 }
 
@@ -29,12 +29,16 @@ internal fn decode<T: Owned + Bytes<Anywhere>>(
   saved_outline: [u8],
   version: u8,
 ) -> List<T>? {
+  // Version 1 has no outline, and doesn't say whether it has the records' versions.
   if version == 1 { return bytes.try_decode<List<T>>(encoded) }
-  if saved_outline == encoded_outline<T> { return decode_versioned<T>(encoded) }
+  if saved_outline == encoded_outline<T> { return decode_with_versions<List<T>>(encoded) }
   saved = try bytes.try_decode<Outline>(saved_outline)
-  decode_versioned<T>(try conversion.convert(encoded, saved, outline_of<T>))
+  decode_with_versions<List<T>>(try conversion.convert(encoded, saved, outline_of<T>))
 }
 
-fn decode_versioned<T: Owned + Bytes<Anywhere>>(encoded: [u8]) -> List<T>? {
-  (try bytes.try_decode<Versioned<T>>(encoded)).value
+fn decode_with_versions<T: Owned + Bytes<Anywhere>>(encoded: [u8]) -> T? {
+  var input = try bytes.In.of(encoded, 0)
+  _ = input.use_versions(true)
+  values = try T.get_whole(edit input)
+  if input.ended(encoded) { some(values) } else { none }
 }
