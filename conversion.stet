@@ -5,85 +5,100 @@
 // the reader then fills in defaults, runs upgrades and refuses what doesn't fit.
 
 import bytes
-import cursor { Cursor }
 import ./outline { CaseValue, Codes, Form, FormId, Outline, Record }
-import ./wire
-
-// This is as deep as is proved to fit on the stack. A real value has at most 256 levels of a type
-// that contains itself, so it leaves room for six lists or tuples in each.
-const max_nesting = 1999
+import ./wire { NameNumber, Offset, Values }
 
 data Unreadable {}
 
-type Converter { saved: [Form], now: [Form] }
+type Converter { values: Values, saved: [Form], now: [Form] }
+
+// A value that has yet to be written. These wait in a list, since with recursion a deep forgery
+// could run out of stack.
+type Step = convert(Offset, saved: FormId, now: FormId) | keep(Offset) | add_none
 
 // Returns none if the value has no counterpart, or was forged.
 internal fn convert(encoded: [u8], saved: Outline, now: Outline) -> List<u8>? {
-  converter = Converter { saved: saved.forms, now: now.forms }
-  var input = cursor.new(encoded), output = List<u8>()
-  converter.value(edit input, edit output, saved.root, now.root) catch _ { return none }
-  if input.is_at_end() { output } else { none }
+  values = Values.of(encoded) catch _ { return none }
+  converter = Converter { values, saved: saved.forms, now: now.forms }
+  converter.run(:convert(0, saved.root, now.root), encoded.size) catch _ { return none }
 }
 
-fn Converter.value(
-  self,
-  edit input: Cursor,
-  edit output: List<u8>,
-  saved_id: FormId,
-  now_id: FormId,
-) {
-  max_depth max_nesting
+fn Converter.run(self, first: Step, saved_size: Size) -> List<u8> {
+  var steps: List<Step> = [first], output = List<u8>()
 
-  (saved, now) = @forms(saved_id, now_id)
-  if saved is :coded(saved_codes) and now is :coded(now_codes) {
-    return convert_code(edit input, edit output, saved_codes, now_codes)
+  // No saved value is converted twice, so this never runs out. It shows that the loop ends.
+  var conversions_left: Size = saved_size
+  while steps.last() is some(step) {
+    decreases (conversions_left, steps.size)
+
+    _ = steps.pop()
+    match step {
+      :convert(start, saved_id, now_id) => {
+        conversions_left = Size.of(conversions_left - 1) else fail Unreadable {}
+        steps.append(@write_head(edit output, start, saved_id, now_id).reversed())
+      }
+      :keep(start) => output.extend(@values.bytes_at(start))
+      :add_none => output.push(wire.none_byte)
+    }
   }
 
-  head = wire.read_head(edit input)
-  match (head.kind, saved, now) {
-    (:unsigned, :integer, :wide_integer) => {
-      // This is its high and low words. A negative number is read as it is, if it fits.
-      wire.put_list_head(edit output, 2)
-      bytes.encode_to(0, edit output)
-      output.extend(head.encoded)
-    }
+  output
+}
+
+// Returns the steps that write the rest of the value.
+fn Converter.write_head(
+  self,
+  edit output: List<u8>,
+  start: Offset,
+  saved_id: FormId,
+  now_id: FormId,
+) -> List<Step> {
+  value = @values.at(start)
+  (saved, now) = @forms(saved_id, now_id)
+  var steps = List<Step>()
+  match (value.kind, saved, now) {
+    (_, :coded(saved_codes), :coded(now_codes)) =>
+      output.extend(convert_code(@values.bytes_at(start), saved_codes, now_codes))
+    (:unsigned(number), :integer, :wide_integer) => put_integer(edit output, number, now)
     (:packed(packed), :items([saved_item]), :items([now_item]))
         if @needs_unpacking(saved_item, now_item) => {
-      unpacked = packed.unpack()
-      var list = cursor.new(unpacked)
-      @value(edit list, edit output, saved_id, now_id)
+      numbers = packed.unpack()
+      (_, form) = @forms(saved_item, now_item)
+      wire.put_list_head(edit output, numbers.size)
+      for number in numbers { put_integer(edit output, number, form) }
     }
     (:list, :items(saved_items), :items(now_items)) => {
-      output.extend(head.encoded)
-      for at in 0..head.value_count {
-        @value(edit input, edit output, item(saved_items, at), item(now_items, at))
+      output.extend(value.head)
+      for at, part in value.parts {
+        steps.push(:convert(part, in_turn(saved_items, at), in_turn(now_items, at)))
       }
     }
-    (:rows(count, names), :items(saved_items), :items(now_items)) => {
-      output.extend(head.encoded)
-      for at in 0..count {
-        @record(edit input, edit output, names, item(saved_items, at), item(now_items, at))
+    (:rows(names), :items(saved_items), :items(now_items)) if not names.is_empty() => {
+      output.extend(value.head)
+      for at, part in value.parts {
+        row = at / names.size
+        steps.push(
+          @field_step(part, in_turn(names, at), in_turn(saved_items, row), in_turn(now_items, row))
+        )
       }
     }
     (:record(names), _, _) => {
-      output.extend(head.encoded)
-      @record(edit input, edit output, names, saved_id, now_id)
+      output.extend(value.head)
+      for at, part in value.parts {
+        steps.push(@field_step(part, in_turn(names, at), saved_id, now_id))
+      }
     }
     (:case(number), :variant(saved_variant), :variant(now_variant))
         if saved_variant.cases.get(number) is some(saved_case)
           and now_variant.cases.get(number) is some(now_case) => {
-      if saved_case.name != now_case.name or saved_case.values.size != head.value_count {
-        fail Unreadable {}
-      }
-
-      wire.put_case_head(edit output, number, now_case.values.size)
-      @case(edit input, edit output, saved_case.values, now_case.values, now_variant.removed)
+      if saved_case.name != now_case.name { fail Unreadable {} }
+      steps = case_steps(value.parts, saved_case.values, now_case.values, now_variant.removed)
+      wire.put_case_head(edit output, number, steps.size)
     }
-    else => {
-      output.extend(head.encoded)
-      wire.copy_values(edit input, edit output, head.value_count)
-    }
+    else => steps.push(:keep(start))
   }
+
+  steps
 }
 
 // Returns the saved form, and the one that it's first read as, before any upgrades.
@@ -105,109 +120,96 @@ fn Converter.needs_unpacking(self, saved_id: FormId, now_id: FormId) -> Bool {
   @saved.get(saved_id) is some(:integer) and @now.get(now_id) is some(:wide_integer | :record(_))
 }
 
-fn item(items: [FormId], at: Size) -> FormId {
+fn in_turn<T: Plain>(items: [T], at: Size) -> T {
   if items.is_empty() { fail Unreadable {} }
   items[at % items.size]
 }
 
-fn Converter.record(
-  self,
-  edit input: Cursor,
-  edit output: List<u8>,
-  names: [u8],
-  saved_id: FormId,
-  now_id: FormId,
-) {
-  (:record(saved), :record(now)) =
-    @forms(saved_id, now_id) else return wire.copy_values(edit input, edit output, names.size / 2)
-  for at in 0..names.size / 2 {
-    number = names.le16(2 * at) else never
-    if saved.fields.get(number) is some(saved_field) and now.fields.get(number) is some(now_field) {
-      if saved_field.name != now_field.name { fail Unreadable {} }
-      @value(edit input, edit output, saved_field.form, now_field.form)
-    } else {
-      // Only a type with an Unknown writes or reads a field that it doesn't have.
-      wire.copy_values(edit input, edit output, 1)
-    }
+fn put_integer(edit output: List<u8>, number: i128, form: Form) {
+  match u64.of(number) {
+    // An i128 and a U128 both read their high and low words.
+    some(low) if form is :wide_integer => bytes.encode_to((0, low), edit output)
+    some(low) => bytes.encode_to(low, edit output)
+    none => bytes.encode_to(number, edit output)
   }
 }
 
-fn Converter.case(
+fn Converter.field_step(
   self,
-  edit input: Cursor,
-  edit output: List<u8>,
+  part: Offset,
+  name: NameNumber,
+  saved_id: FormId,
+  now_id: FormId,
+) -> Step {
+  // A field that either type lacks is a version, or is for an Unknown, or the reader will refuse
+  // it.
+  (:record(saved), :record(now)) = @forms(saved_id, now_id) else return :keep(part)
+  saved_field = saved.fields.get(name) else return :keep(part)
+  now_field = now.fields.get(name) else return :keep(part)
+  if saved_field.name != now_field.name { fail Unreadable {} }
+  :convert(part, saved_field.form, now_field.form)
+}
+
+// Returns a step for each value that a case now has. Fails if that would lose a value that wasn't
+// removed, or make one up that isn't a named, optional field.
+fn case_steps(
+  parts: [Offset],
   saved: [CaseValue],
   now: [CaseValue],
   removed: [Text],
-) {
-  sources = find_sources(saved, now, removed)
-  var converted = List<List<u8>>()
-  for value in saved {
-    var encoded = List<u8>()
-    if now.first_where(other => sources.get(other.position) == value.position) is some(target) {
-      @value(edit input, edit encoded, value.form, target.form)
-    } else {
-      _ = wire.read_values(edit input, 1)
-    }
+) -> List<Step> {
+  if parts.size != saved.size { fail Unreadable {} }
 
-    converted.push(encoded)
-  }
-
-  for value in now {
-    if sources.get(value.position) is some(source) {
-      output.extend(converted.get(source) else fail Unreadable {})
-    } else {
-      output.push(wire.none_byte)
-    }
-  }
-}
-
-// Returns the saved position for each position that a case now has, apart from its new optional
-// fields. Fails if any other has no saved value, or if a saved value has no place and wasn't
-// removed.
-fn find_sources(saved: [CaseValue], now: [CaseValue], removed: [Text]) -> Map<Int, Int> {
-  var sources = Map<Int, Int>(), unplaced = List<CaseValue>()
-  for value in saved {
-    if value.name is not none
-        and now.first_where(other => other.name == value.name) is some(target) {
-      sources[target.position] = value.position
-    } else if not removed.any(name => value.name == name) {
-      unplaced.push(value)
+  // These have no namesake in the other list, and are paired in order.
+  var unplaced = List<Int>(), vacant = List<Int>()
+  for at, value in saved {
+    if find_namesake(value, now) is none and not removed.any(name => value.name == name) {
+      unplaced.push(at)
     }
   }
 
-  var vacant = now.filter(value => not sources.has(value.position))
+  for at, value in now {
+    if find_namesake(value, saved) is none { vacant.push(at) }
+  }
+
   for _ in unplaced.size..vacant.size {
-    added = vacant.find_last_where(value => value.name is not none and value.is_optional)
+    added = vacant.find_last_where(
+      at => now.get(at) is some(value) and value.name is not none and value.is_optional
+    )
     _ = vacant.remove(added else fail Unreadable {})
   }
 
-  // The unnamed values keep their order. One can also gain or lose a name, if it doesn't move.
-  for at, value in unplaced {
-    target = vacant.get(at) else fail Unreadable {}
-    is_same = match (value.name, target.name) {
-      (none, none) => true
-      (some(_), some(_)) => false
-      else => value.position == target.position
+  if unplaced.size != vacant.size { fail Unreadable {} }
+  var steps = List<Step>()
+  for at, target in now {
+    source = find_namesake(target, saved) else vacant.find(at).map(rank => unplaced[rank])
+    if source is some(from) and saved.get(from) is some(value) {
+      // A value can only gain or lose a name if it doesn't move.
+      is_named_in_place = from == at and (value.name is none or target.name is none)
+      if value.name != target.name and not is_named_in_place { fail Unreadable {} }
+      steps.push(:convert(parts[from], value.form, target.form))
+    } else {
+      steps.push(:add_none)
     }
-
-    if not is_same { fail Unreadable {} }
-    sources[target.position] = value.position
   }
 
-  sources
+  steps
+}
+
+fn find_namesake(value: CaseValue, others: [CaseValue]) -> Int? {
+  name = try value.name
+  others.find_where(other => other.name == name)
 }
 
 // A case that's gone was renamed if a new one has its code, and was otherwise removed.
-fn convert_code(edit input: Cursor, edit output: List<u8>, saved: Codes, now: Codes) {
-  code = wire.read_values(edit input, 1)
-  name = saved.names.get(code) else return output.extend(code)
+fn convert_code(code: [u8], saved: Codes, now: Codes) -> [u8] {
+  name = saved.names.get(code) else return code
 
   // A lookup would hash the name for each value, and a forged name can be of any length.
   for now_name, now_code in now.codes {
-    if now_name == name { return output.extend(now_code) }
+    if now_name == name { return now_code }
   }
 
   if now.names.get(code) is some(now_name) and saved.codes.has(now_name) { fail Unreadable {} }
-  output.extend(code)
+  code
 }

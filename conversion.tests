@@ -4,13 +4,18 @@ type Route is Bytes = home | after(Route)
 
 const routes = Outline.of(bytes.layout<Route, Anywhere>)
 
-test "a forgery that nests too deeply is refused, and doesn't run out of stack" {
-  depth = each(max_nesting - 1, max_nesting, 1_000_000)
+test "a forgery can't run out of stack, however deeply it nests" {
   var forged = List<u8>()
-  for _ in 0..depth {
+  for _ in 0..200_000 {
     wire.put_case_head(edit forged, bytes.number_of_name("after"), 1)
   }
 
   wire.put_case_head(edit forged, bytes.number_of_name("home"), 0)
-  expect convert(forged, routes, routes) == if depth < max_nesting { some(forged) } else { none }
+  expect convert(forged, routes, routes) == forged
+}
+
+test "a forgery with billions of rows that have no fields takes no time" {
+  forged: List<u8> = [187, 255, 255, 255, 255, 0]
+  lists = Outline { root: 0, forms: [:items([0])] }
+  expect convert(forged, lists, lists) == forged
 }

@@ -36,7 +36,7 @@ pub data Field { name: Text, form: FormId }
 pub data Variant { cases: Map<NameNumber, Case>, removed: List<Text> }
 
 pub data Case { name: Text, values: List<CaseValue> }
-pub data CaseValue { position: Int, name: Text?, form: FormId, is_optional: Bool }
+pub data CaseValue { name: Text?, form: FormId, is_optional: Bool }
 
 // The cases of a variant that has `written_as`, by the bytes of their codes and by their names.
 pub data Codes { names: Map<List<u8>, Text>, codes: Map<Text, List<u8>> }
@@ -121,12 +121,7 @@ fn Builder.variant(edit self, variant: format.Variant) -> Variant {
     var values = List<CaseValue>()
     for at, value in case.values {
       name: Text? = if case.labels.get(at) is some(label) and label != "" { label } else { none }
-      values.push(CaseValue {
-        position: at,
-        name,
-        form: @add(value),
-        is_optional: value is :optional(_),
-      })
+      values.push(CaseValue { name, form: @add(value), is_optional: value is :optional(_) })
     }
 
     cases[bytes.number_of_name(case.name)] = Case { name: case.name, values }

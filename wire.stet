@@ -12,13 +12,12 @@ pub type NameNumber = u16
 
 pub type Kind =
   // An integer from 0 up.
-  | unsigned
+  | unsigned(u64)
   | packed(Packed)
   | list
-  // Each name takes two bytes.
-  | record(names: [u8])
-  // A list of records, which has their names just once.
-  | rows(count: Size, names: [u8])
+  | record(names: List<NameNumber>)
+  // A list of records, which has their names just once. Its parts are each record's values in turn.
+  | rows(names: List<NameNumber>)
   | case(NameNumber)
   | other
 
@@ -27,8 +26,14 @@ pub type Packed { width: Width, is_signed: Bool, numbers: [u8] }
 
 type Width = Int where 1 <= it <= 8
 
-// All of a value, apart from the values inside it, which follow.
-pub data Head { kind: Kind, value_count: Size, encoded: [u8] }
+// Where a value starts in the bytes.
+pub type Offset = Int
+
+// Its head is all of it apart from the values inside it, which follow.
+pub data Value { kind: Kind, head: [u8], parts: List<Offset> }
+
+// One encoded value, in which any value inside it can be looked up by its offset.
+pub type Values { encoded: [u8], ends: List<Offset> }
 
 // The top three bits of a value's first byte.
 const negative_tag: u8 = 32
@@ -43,33 +48,69 @@ const max_short_number = 23
 
 internal const none_byte: u8 = 224
 
-internal fn read_head(edit input: Cursor) -> Head {
-  start = input.rest
-  (kind, value_count) = read_kind(edit input)
-  Head { kind, value_count, encoded: start[..start.size - input.remaining()] }
+// Fails unless the bytes are exactly one value.
+internal fn Values.of(encoded: [u8]) -> Values {
+  var input = cursor.new(encoded), heads = List<(Offset, Offset, Size)>()
+  while not input.is_at_end() {
+    decreases input.remaining()
+
+    start = input.position()
+    (_, part_count) = read_head(edit input)
+    heads.push((start, input.position(), part_count))
+  }
+
+  // Going backward, a value's parts have their ends before it needs them.
+  var ends = List.filled(encoded.size, 0)
+  for (start, head_end, part_count) in reverse heads {
+    var end = head_end
+    for _ in 0..part_count { end = ends.get(end) else fail Malformed {} }
+    edit found = ends.get(start) else fail Malformed {}
+    found = end
+  }
+
+  if ends.first() != encoded.size { fail Malformed {} }
+  Values { encoded, ends }
 }
 
-// Reads a head, and also returns how many values follow it.
-fn read_kind(edit input: Cursor) -> (Kind, Size) {
+internal fn Values.at(self, start: Offset) -> Value {
+  whole = @bytes_at(start)
+  var input = cursor.new(whole), parts = List<Offset>()
+  (kind, part_count) = read_head(edit input)
+  var next = start + input.position()
+  for _ in 0..part_count {
+    parts.push(next)
+    next = @end_of(next)
+  }
+
+  Value { kind, head: whole[..whole.size - input.remaining()], parts }
+}
+
+internal fn Values.bytes_at(self, start: Offset) -> [u8] {
+  claim if succeeds { 0 <= start <= @encoded.size }
+
+  @encoded.slice(start, @end_of(start)) else fail Malformed {}
+}
+
+fn Values.end_of(self, start: Offset) -> Offset { @ends.get(start) else fail Malformed {} }
+
+// Also returns how many parts follow.
+fn read_head(edit input: Cursor) -> (Kind, Size) {
   claim input.remaining() <= (old input).remaining()
   claim if succeeds { input.remaining() < (old input).remaining() }
 
   first = input.u8()
   if first >= none_byte { return (read_special(first, edit input), 0) }
   number = read_number(first, edit input)
-  if first < negative_tag { return (:unsigned, 0) }
+  if first < negative_tag { return (:unsigned(number), 0) }
   if first < bytes_tag { return (:other, 0) }
   count = Size.of(number) else fail Malformed {}
   match first & 224 {
     wire.list_tag => (:list, count)
-    wire.record_tag => (:record(input.bytes(2 * count)), count)
+    wire.record_tag => (:record(read_names(edit input, count)), count)
     wire.rows_tag => {
       field_count = read_count(edit input)
-
-      // Rows with no fields would take no bytes, so a forgery could have any number of them.
-      if field_count == 0 { fail Malformed {} }
-      value_count = Size.of(i128(count) * field_count) else fail Malformed {}
-      (:rows(count, input.bytes(2 * field_count)), value_count)
+      part_count = Size.of(i128(count) * field_count) else fail Malformed {}
+      (:rows(read_names(edit input, field_count)), part_count)
     }
     wire.case_tag => (:case(input.le16()), count)
     else => (:packed(Packed { width: 1, is_signed: false, numbers: input.bytes(count) }), 0)
@@ -100,6 +141,12 @@ table number_width(first: u8) -> Width? {
   else                     => none
 }
 
+fn read_names(edit input: Cursor, count: Size) -> List<NameNumber> {
+  claim input.remaining() <= (old input).remaining()
+
+  input.bytes(2 * count).chunks(2).filter_map(name => name.le16(0))
+}
+
 fn read_count(edit input: Cursor) -> Size {
   claim input.remaining() <= (old input).remaining()
 
@@ -125,46 +172,22 @@ fn little_endian(digits: [u8]) -> u64 {
   number
 }
 
-// Returns the bytes of that many whole values.
-internal fn read_values(edit input: Cursor, count: Size) -> [u8] {
-  start = input.rest
-  var left: Size = count
-  while left > 0 {
-    invariant input.remaining() <= start.size
-    decreases input.remaining()
-
-    left = Size.of(left - 1 + read_kind(edit input).1) else fail Malformed {}
-  }
-
-  start[..start.size - input.remaining()]
-}
-
-internal fn copy_values(edit input: Cursor, edit output: List<u8>, count: Size) {
-  output.extend(read_values(edit input, count))
-}
-
-// Returns the same integers as an ordinary list.
-internal fn Packed.unpack(self) -> List<u8> {
-  var output = List<u8>()
-  put_list_head(edit output, @numbers.size / @width)
-  for digits in @numbers.chunks(@width) {
+internal fn Packed.unpack(self) -> List<i128> {
+  @numbers.chunks(@width).map(digits => {
     if @is_signed and digits.last() is some(128..=255) {
-      // A negative n is written as -1 - n, which has each of its bits flipped.
-      put_number(edit output, negative_tag, little_endian(digits.map(digit => ~digit)))
+      -1 - i128(little_endian(digits.map(digit => ~digit)))
     } else {
-      bytes.encode_to(little_endian(digits), edit output)
+      i128(little_endian(digits))
     }
-  }
-
-  output
+  })
 }
 
 internal fn put_list_head(edit output: List<u8>, count: Size) {
   put_number(edit output, list_tag, u64(count))
 }
 
-internal fn put_case_head(edit output: List<u8>, name: NameNumber, value_count: Size) {
-  put_number(edit output, case_tag, u64(value_count))
+internal fn put_case_head(edit output: List<u8>, name: NameNumber, part_count: Size) {
+  put_number(edit output, case_tag, u64(part_count))
   output.put_le16(name)
 }
 

@@ -11,24 +11,28 @@ type Sample is Bytes =
   | records(Point, List<Point>)
   | several(List<Sample>)
 
-test "reading a value stops just after it, and fails if it's cut off" (
+// Puts a value back together from its head and its parts.
+fn rebuilt(values: Values, start: Offset) -> List<u8> {
+  value = values.at(start)
+  concat([value.head, value.parts.flat_map(part => rebuilt(values, part))])
+}
+
+test "a value is its head and its parts, and is refused if it's cut off or added to" (
   sample: Sample,
-  after: List<u8>,
 ) {
   var encoded = List<u8>()
   bytes.encode_deep_to(sample, edit encoded)
-  whole = encoded + after
-  var input = cursor.new(whole)
-  expect read_values(edit input, 1) == encoded
-  expect input.rest == after
+  expect rebuilt(Values.of(encoded), 0) == encoded
 
-  for size in 0..encoded.size {
-    var cut = cursor.new(encoded[..size])
-    expect read_values(edit cut, 1) fails cursor.Error(_)
+  longer = encoded + [0]
+  for size in 0..=longer.size {
+    is_accepted = {
+      _ = Values.of(longer[..size])
+      true
+    } catch _ {
+      false
+    }
+
+    expect is_accepted == (size == encoded.size)
   }
-}
-
-test "rows with no fields are refused" {
-  var input = cursor.new([rows_tag | 27, 255, 255, 255, 255, 0])
-  expect read_head(edit input) fails Malformed {}
 }
