@@ -3,6 +3,7 @@
 import ./envelope
 import ./model
 import ./sweeping { Learner, Margin, Options, Outcome, Reward }
+import ./user_values
 
 // No call panics or hangs, for any learner and any arguments, until the count of reports overflows.
 // Unlike the `must` line in sweeping.stet, this rules out a written `panic`, and one inside std.
@@ -49,7 +50,18 @@ pub fn saving_and_restoring_return(learner: Learner<Int, Int>, any_bytes: [u8]) 
 pub fn restoring_loses_nothing(learner: Learner<Int, Int>) -> Learner<Int, Int> {
   claim if succeeds { result.remembers_the_same(learner) }
 
+  proof ints_read_back()
   Learner<Int, Int>.restore(learner.save())
+}
+
+// This can't be a claim in user_values.stet, which `stet add` would have to prove for any type.
+proof fn ints_read_back() {
+  claim every values: List<Int> {
+    if user_values.encode(values) returns encoded {
+      user_values.decode<Int>(encoded, user_values.encoded_outline<Int>, envelope.latest_version)
+        == values
+    }
+  }
 }
 
 // A save with any one byte changed is refused.
