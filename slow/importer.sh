@@ -45,3 +45,14 @@ test "$(out/main)" = "6 steps"
 printf x >>garden.save
 if out/main 2>../refused.txt; then exit 1; fi
 grep damaged ../refused.txt
+
+# The package adds nothing to a user's recorded types that would stop them widening their states.
+rm -r saved
+for state in u8 Int i128; do
+  cat >src/main.stet <<END
+import local/sweeping { Learner }
+
+fn main() { _ = Learner<$state, Int>.restore(Learner<$state, Int>.new().save()) }
+END
+  stet accept
+done

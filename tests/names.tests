@@ -30,6 +30,12 @@ test "a removed case is refused, unless the learner never met it or another keep
   expect Learner<Int, RenamedMove>.restore(saved).estimate(0, :drop_corn) == 9.0
 }
 
+test "a removed case is refused even if it was only reached" {
+  var learner = Learner<ShopMove, Int>.new()
+  learner.observe(:wait, 0, 1.0, :continued(:sell_shop))
+  expect Learner<CornMove, Int>.restore(learner.save()) fails :unreadable_states
+}
+
 test "a case goes by its name, wherever it is" (nest: Nest<ShopMove>) {
   expect_restored_inside(nest, move => CornMove.from_name(move.name))
   expect_restored_inside(nest, move => RiceMove.from_name(move.name))
