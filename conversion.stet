@@ -141,7 +141,7 @@ fn Converter.field_step(
   saved_id: FormId,
   now_id: FormId,
 ) -> Step {
-  // A field that either type lacks is a version, or is for an Unknown, or the reader will refuse
+  // The reader refuses a field that it doesn't know, unless it's the version or an Unknown takes
   // it.
   (:record(saved), :record(now)) = @forms(saved_id, now_id) else return :keep(part)
   saved_field = saved.fields.get(name) else return :keep(part)
