@@ -26,3 +26,14 @@ test "an unknown version is told apart from a damaged one" {
 
   expect message == "the save's format is version {found}, and only 1 to 2 are known"
 }
+
+test "each of the other errors is shown in words of its own" {
+  expect "{RestoreError.not_a_save}" == "these bytes aren't a saved learner"
+  expect "{RestoreError.damaged}" == "the save has been cut off, added to or damaged"
+  expect "{RestoreError.unreadable_states}"
+    == "the saved states can't be read as this program's type of states"
+  expect "{RestoreError.unreadable_actions}"
+    == "the saved actions can't be read as this program's type of actions"
+  expect "{RestoreError.merged_states}" == "two of the saved states now read as the same one"
+  expect "{RestoreError.merged_actions}" == "two of the saved actions now read as the same one"
+}

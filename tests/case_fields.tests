@@ -28,6 +28,23 @@ test "a case can gain an optional field" {
   expect learner.estimate(0, :ship(source: 1, target: 2, note: none)) == 9.0
 }
 
+type UnnamedSource is Bytes = wait | ship(Int, target: Int)
+type RenamedSource is Bytes = wait | ship(origin: Int, target: Int)
+
+test "a case's field can only be renamed by way of a save in which it has no name" {
+  var learner = Learner<Move, Int>.new()
+  learner.observe(:ship(source: 1, target: 2), 0, -5.0, :ended)
+  learner.observe(:ship(source: 2, target: 1), 0, 9.0, :ended)
+  expect Learner<RenamedSource, Int>.restore(learner.save()) fails :unreadable_states
+
+  unnamed = Learner<UnnamedSource, Int>.restore(learner.save())
+  renamed = Learner<RenamedSource, Int>.restore(unnamed.save())
+  expect renamed.reported()
+    == [(:ship(origin: 1, target: 2), [0]), (:ship(origin: 2, target: 1), [0])]
+  expect renamed.estimate(:ship(origin: 1, target: 2), 0) == -5.0
+  expect renamed.estimate(:ship(origin: 2, target: 1), 0) == 9.0
+}
+
 type Trip is Bytes = go(Int, source: Int, Int, target: Int, load: Move)
 type Shuffled is Bytes = go(load: Reordered, target: Int, note: Int?, Int, Int, source: Int)
 type AllNamed is Bytes = go(day: Int, source: Int, hour: Int, target: Int, load: Move, note: Int?)

@@ -88,6 +88,32 @@ test "two actions that now read as one are refused, even if no state has both" {
   expect Learner<Int, Aisle>.restore(learner.save()) fails :merged_actions
 }
 
+test "if a save doesn't suit the types in two ways, it's always refused for the same one" {
+  var words = Learner<Text, Text>.new()
+  words.observe("hall", "red", 1.0, :ended)
+  expect Learner<Int, Int>.restore(words.save()) fails :unreadable_states
+
+  var shelves = Learner<Shelf, Shelf>.new()
+  shelves.observe(full, full, 1.0, :ended)
+  shelves.observe(bare, bare, 1.0, :ended)
+  expect Learner<Aisle, Aisle>.restore(shelves.save()) fails :merged_actions
+  expect Learner<Aisle, Int>.restore(shelves.save()) fails :unreadable_actions
+}
+
+data Seat { row: Int, is_booked: Bool = false }
+Seat is Bytes { skip is_booked }
+
+test "a skipped field restores as its default, even if it told two states apart" {
+  (booked, unbooked) = (Seat { row: 3, is_booked: true }, Seat { row: 3 })
+  var learner = Learner<Seat, Int>.new()
+  learner.observe(booked, 0, 1.0, :ended)
+  restored = Learner<Seat, Int>.restore(learner.save())
+  expect restored.tries(booked, 0) == 0 and restored.tries(unbooked, 0) == 1
+
+  learner.observe(unbooked, 0, 1.0, :ended)
+  expect Learner<Seat, Int>.restore(learner.save()) fails :merged_states
+}
+
 type Route is Bytes = home | after(Route)
 type NotedRoute is Bytes = after(NotedRoute, note: Text?) | home
 

@@ -106,6 +106,19 @@ test "two suppliers that pay the same are switched 9 times in 1,000 steps" {
   expect switches == [2, 113, 224, 335, 446, 557, 668, 779, 890]
 }
 
+test "with no exploration, a margin can keep a worse action for good" {
+  var learner = Learner<Int, Text>.new(Options { exploration: 0.0 })
+  suppliers: List<Text> = ["north", "south"]
+  for _ in 0..1000 {
+    supplier =
+      learner.recommend_with_margin(0, suppliers, 1.0) else panic("both suppliers are allowed")
+    learner.observe(0, supplier, if supplier == "north" { 1.0 } else { 0.5 }, :ended)
+  }
+
+  expect learner.tries(0, "north") == 1 and learner.tries(0, "south") == 999
+  expect learner.best_known(0, suppliers) == "north"
+}
+
 test "a current action that isn't allowed is never recommended, and no earlier one stands in" {
   var learner = red_leads_by_half()
   learner.observe(:hall, :blue, 1.25, :ended)

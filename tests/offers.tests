@@ -111,3 +111,19 @@ test "a state whose lists never vary is worth exactly its best action, in any or
   learner.observe(:porch, :enter, 0.0, :continued(:hall))
   expect learner.estimate(:porch, :enter) == 0.05
 }
+
+test "logged reports count for little once a state has many lists" {
+  var learner = Learner<Text, Text>.new()
+  learner.observe("home", "stay", 2.0, :ended)
+  learner.observe("home", "walk", 0.0, :continued("shop"))
+  for _ in 0..20 {
+    _ = learner.recommend("shop", ["browse"])
+    learner.observe("shop", "browse", 1.0, :ended)
+  }
+
+  for _ in 0..10_000 { learner.observe("shop", "buy", 10.0, :ended) }
+  learner.plan(1000)
+  expect learner.backlog() == 0
+  expect learner.estimate("home", "walk") is some(value) and value.is_near(1.3775, 1e-6)
+  expect learner.best_known("home", ["walk", "stay"]) == "stay"
+}

@@ -25,6 +25,19 @@ test "an estimate is only updated once it's off by more than the tolerance" {
   expect learner.observe(1, 0, sign * F64(1e-6).nextafter(1.0), :ended) == 1
 }
 
+test "rewards that are under the tolerance never move an estimate" {
+  var learner = Learner<Int, Text>.new()
+  for _ in 0..1000 {
+    learner.observe(0, "lose", -9e-7, :ended)
+    learner.observe(0, "win", 9e-7, :ended)
+  }
+
+  expect learner.estimate(0, "lose") == 0.0 and learner.estimate(0, "win") == 0.0
+  expect learner.backlog() == 0
+  expect learner.best_known(0, ["lose", "win"]) == "lose"
+  expect learner.best_known(0, ["win", "lose"]) == "win"
+}
+
 test "each range has its ends, and nothing past them" {
   too_large = F64(1e250).nextafter(F64.infinity())
   expect [0.0, F64(1.0).nextafter(0.0)].all(x => Discount.of(x) is not none)
@@ -74,6 +87,14 @@ test "a new budget or exploration leaves the order of tied work alone" {
   }
 
   expect changed.observe(0, 0, 1.0, :ended) == 3
+}
+
+test "an initial value of -0 is a new one after 0" {
+  var learner = Learner<Int, Int>.new(Options { budget: 0 })
+  _ = learner.recommend(0, [0])
+  learner.set_options(Options { ..learner.options(), initial_value: -0.0 })
+  learner.observe(0, 0, 0.0, :ended)
+  expect learner.estimate(0, 0)?.bits() == F64(-0.0).bits()
 }
 
 test "a huge initial value leaves no trace once it's withdrawn" {
