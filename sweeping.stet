@@ -1,7 +1,12 @@
 // Learns which action to take in each of your states from the rewards that you report, by
 // prioritized sweeping.
+//
+// A learner's calls are all here, apart from `save` and `restore`, which are in
+// sweeping_saving.stet.
 
 pub module
+
+part sweeping_choosing, sweeping_rules, sweeping_saving
 
 // An importer's release checks generic code against this line without the help of claims. So a
 // guard that needs a claim goes in a function that isn't generic. slow/importer.sh checks that.
@@ -170,38 +175,6 @@ pub fn Learner.recommend_with_margin(
   chosen
 }
 
-// Chooses between the ordinary recommendation and the state's current action.
-fn Learner.apply_margin(
-  self,
-  state: State,
-  allowed: [Action],
-  margin: Margin,
-  ordinary: Action,
-) -> Action {
-  claim result == ordinary
-    or (allowed.has(result)
-      and @tries(state, ordinary) > 0
-      and @score(state, ordinary) - @score(state, result) < margin)
-
-  current = @model.current_action(state) else return ordinary
-  at = allowed.find(current) else return ordinary
-  proof infinity_beats_any_margin(@score(state, ordinary), @score(state, current), margin)
-  is_close = @lead(state, ordinary, current) is some(lead) and lead < margin
-  if is_close { allowed[at] } else { ordinary }
-}
-
-// Returns how far one action's estimate plus bonus is above another's, or none if the state hasn't
-// met both. An untried action's lead over a tried one is infinite.
-fn Learner.lead(self, state: State, action: Action, other: Action) -> F64? {
-  claim (result is none)
-    == (@model.find_pair(state, action) is none or @model.find_pair(state, other) is none)
-  claim if result is some(lead) {
-    identical(lead, @score(state, action) - @score(state, other))
-  }
-
-  @rank(try @model.find_pair(state, action)).0 - @rank(try @model.find_pair(state, other)).0
-}
-
 // Returns whether the latest report that led to this state was cut short.
 fn Learner.was_cut_short_in(self, state: State) -> Bool {
   @model.find_state(state) is some(id) and @cut_short.has(id)
@@ -229,36 +202,6 @@ fn Learner.find_or_add_choices(
   choices = @model.find_or_add_pairs(origin, allowed)
   @planner.grow_to_fit(@model, proof_only(old @model))
   (origin, choices)
-}
-
-fn Learner.find_highest_ranked(self, choices: [PairId]) -> Int {
-  require not choices.is_empty()
-  proved require every pair in choices { Int(pair) < @model.pair_count() }
-  claim 0 <= result < choices.size
-  claim if choices.find_where(pair => not @model.is_tried(pair)) is some(untried) {
-    result == untried
-  }
-
-  claim every pair in choices {
-    (other, best) = (@rank(pair), @rank(choices[result]))
-    not (other.0 > best.0 or (other.0 == best.0 and other.1 > best.1))
-  }
-
-  choices.find_max_by(pair => @rank(pair)) else never
-}
-
-// Returns a pair's estimate plus its bonus, and then how long it has waited, which breaks ties.
-fn Learner.rank(self, pair: PairId) -> (F64, Int) {
-  proved require Int(pair) < @model.pair_count()
-  claim if @model.is_tried(pair) {
-    result.1 < @model.steps
-  } else {
-    result == (F64.infinity(), @model.steps)
-  }
-
-  waited = @model.steps_since_try(pair)
-  estimate = @estimate_if_tried(pair) else return (F64.infinity(), waited)
-  (estimate + @planner.options.exploration * F64(waited).sqrt(), waited)
 }
 
 // Returns the allowed action that has the highest estimate, with no bonus, for when you want to use
@@ -485,193 +428,4 @@ pub fn Learner.set_options(edit self, options: Options) {
   }
 
   @planner.set_options(@model, options)
-}
-
-// A save's contents. A change to this, or to a type in it, needs a new version in envelope.stet.
-data SavedLearner is Bytes {
-  // The user's own values are encoded apart from the rest, so that a save that doesn't suit their
-  // types can be told from a damaged one.
-  states: List<u8>,
-  actions: List<u8>,
-  // Version 1 has no outlines.
-  state_outline: List<u8> = [],
-  action_outline: List<u8> = [],
-  model: SavedModel,
-  planner: SavedPlanner,
-  cut_short: List<StateId>,
-}
-
-// Returns bytes from which `restore` can make this learner again. Your types each need a line such
-// as `Place is Bytes`. It only fails if one contains itself, and a value nests too deeply to be
-// read back.
-pub fn Learner.save<State: Bytes<Anywhere>, Action: Bytes<Anywhere>>(self) -> List<u8>
-    fails TooDeep {
-  claim if succeeds { envelope.has_checksum(result) }
-  claim if succeeds {
-    any contents: SavedLearner, keys: Keys<State, Action> {
-      contents.is_written_as(result, envelope.latest_version)
-        and @is_saved_as(keys, contents)
-        and user_values.encode(keys.states) returns states
-        and states == contents.states
-        and user_values.encode(keys.actions) returns actions
-        and actions == contents.actions
-        and contents.state_outline == user_values.encoded_outline<State>
-        and contents.action_outline == user_values.encoded_outline<Action>
-    }
-  }
-
-  (keys, model) = @model.save()
-  contents = SavedLearner {
-    states: user_values.encode(keys.states),
-    actions: user_values.encode(keys.actions),
-    state_outline: user_values.encoded_outline<State>,
-    action_outline: user_values.encoded_outline<Action>,
-    model,
-    planner: @planner.save(),
-    cut_short: @cut_short.keys(),
-  }
-
-  envelope.wrap(bytes.encode(contents))
-}
-
-// Returns a learner that answers every call exactly as the saved one would have.
-pub fn Learner.restore<State: Bytes<Anywhere>, Action: Bytes<Anywhere>>(
-  saved: [u8],
-) -> Learner<State, Action> fails RestoreError {
-  claim if succeeds { envelope.has_checksum(saved) }
-  claim every written: SavedLearner, format: u8, keys: Keys<State, Action> {
-    if succeeds
-        and written.is_written_as(saved, format)
-        and user_values.decode<State>(written.states, written.state_outline, format) == keys.states
-        and user_values.decode<Action>(written.actions, written.action_outline, format)
-          == keys.actions {
-      result.is_saved_as(keys, written)
-    }
-  }
-
-  (version, encoded) = envelope.unwrap(saved)
-  contents = bytes.try_decode<SavedLearner>(encoded) else fail :damaged
-  states = user_values.decode<State>(contents.states, contents.state_outline, version)
-    else fail :unreadable_states
-  actions = user_values.decode<Action>(contents.actions, contents.action_outline, version)
-    else fail :unreadable_actions
-  model = Model.restore(Keys { states, actions }, contents.model)
-  planner = Planner.restore(contents.planner, model) else fail :damaged
-  if contents.cut_short.any(state => Int(state) >= model.state_count()) { fail :damaged }
-  Learner { model, planner, cut_short: Set.of(contents.cut_short) }
-}
-
-// The claims above are written in terms of these definitions.
-
-spec fn Learner.has_updated(
-  self,
-  before: Learner<State, Action>,
-  state: State,
-  action: Action,
-) -> Bool {
-  pair = before.model.find_pair(state, action) else return false
-  before.estimate(state, action) is some(was)
-    and @estimate(state, action) is some(now)
-    and before.planner.may_update_to(before.model.tally(pair), was, now)
-}
-
-// If an action has always ended, its estimate is just its mean reward, or else hasn't been updated.
-spec fn Learner.has_no_future_if_ended(
-  self,
-  before: Learner<State, Action>,
-  state: State,
-  action: Action,
-) -> Bool {
-  tries = @tries(state, action)
-  if @estimate(state, action) is some(value) and @endings(state, action) == tries {
-    is_same(value, @model.total_reward(state, action) / F64(tries))
-      or identical(value, before.estimate(state, action) else @planner.options.initial_value)
-  }
-}
-
-// How many reports there have been since the action's latest try, or in all if it's untried.
-spec fn Learner.waited(self, state: State, action: Action) -> Int {
-  @model.steps - @model.last_step(state, action)
-}
-
-internal spec fn Learner.score(self, state: State, action: Action) -> F64 {
-  estimate = @estimate(state, action) else return F64.infinity()
-  estimate + @planner.options.exploration * F64(@waited(state, action)).sqrt()
-}
-
-proof fn infinity_beats_any_margin(score: F64, other: F64, margin: F64) {
-  claim if score == F64.infinity() { not (score - other < margin) }
-}
-
-spec fn Learner.outranks(self, state: State, a: Action, b: Action) -> Bool {
-  @score(state, a) > @score(state, b)
-    or (@score(state, a) == @score(state, b) and @waited(state, a) > @waited(state, b))
-}
-
-// What a margin should make of the ordinary recommendation.
-internal spec fn Learner.answer_with_margin(
-  self,
-  state: State,
-  allowed: [Action],
-  margin: F64,
-  ordinary: Action?,
-) -> Action? {
-  if ordinary is some(best)
-      and @model.current_action(state) is some(current)
-      and allowed.has(current)
-      and @score(state, best) - @score(state, current) < margin {
-    current
-  } else {
-    ordinary
-  }
-}
-
-spec fn Learner.offers(self, state: State) -> Offers {
-  origin = @model.find_state(state) else return Offers.new()
-  @planner.offers(origin)
-}
-
-// The state has one more list, which has just these actions.
-spec fn Learner.has_remembered(
-  self,
-  before: Learner<State, Action>,
-  state: State,
-  allowed: [Action],
-) -> Bool {
-  list = @offers(state).latest
-  @offers(state).has_remembered(before.offers(state), list)
-    and (every action in allowed {
-      @model.find_pair(state, action) is some(pair) and list.has(pair)
-    })
-    and every pair in list {
-      any action in allowed { @model.find_pair(state, action) == pair }
-    }
-}
-
-// They can only differ in where an empty list would be ignored.
-internal spec fn Learner.has_learned_the_same(self, other: Learner<State, Action>) -> Bool {
-  identical(@model, other.model) and identical(@planner, other.planner)
-}
-
-// They have the same options, counts, waits, estimates, lists, time limits and waiting work.
-internal spec fn Learner.remembers_the_same(self, other: Learner<State, Action>) -> Bool {
-  claim if result { @model.has_current_actions_of(other.model) }
-
-  proof @model.entries_decide_current_actions(other.model)
-
-  @model.has_entries_of(other.model)
-    and @planner.remembers_the_same(other.planner)
-    and @cut_short == other.cut_short
-}
-
-spec fn SavedLearner.is_written_as(self, saved: [u8], version: u8) -> Bool {
-  any encoded: List<u8> {
-    bytes.spells(encoded, self) and envelope.wraps(saved, version, encoded)
-  }
-}
-
-spec fn Learner.is_saved_as(self, keys: Keys<State, Action>, saved: SavedLearner) -> Bool {
-  @model.is_saved_as(keys, saved.model)
-    and saved.planner.holds(@planner)
-    and every state: StateId { saved.cut_short.has(state) == @cut_short.has(state) }
 }
