@@ -121,8 +121,8 @@ pub fn Learner.recommend(edit self, state: State, allowed: [Action]) -> Action? 
 
   chosen = @find_highest_ranked(choices)
   prove every at, pair in choices {
-    identical(@rank(pair).0, (old self).score(state, allowed[at]))
-      and @rank(pair).1 == (old self).waited(state, allowed[at])
+    identical(@pair_score(pair), (old self).score(state, allowed[at]))
+      and @model.steps_since_try(pair) == (old self).waited(state, allowed[at])
   }
 
   prove every other in allowed { not (old self).outranks(state, other, allowed[chosen]) }

@@ -1,7 +1,10 @@
-// How a Learner ranks the allowed actions, and weighs a switch against a margin.
+// How a Learner ranks the allowed actions, and weighs a switch against a margin. Both go by an
+// action's score, which is its estimate plus its bonus, or infinity if it's untried.
 
 part of sweeping
 
+// Returns the position of the pair with the highest score. A tie goes to the one that has waited
+// longest, and then to the first.
 fn Learner.find_highest_ranked(self, choices: [PairId]) -> Int {
   require not choices.is_empty()
   proved require every pair in choices { Int(pair) < @model.pair_count() }
@@ -11,25 +14,33 @@ fn Learner.find_highest_ranked(self, choices: [PairId]) -> Int {
   }
 
   claim every pair in choices {
-    (other, best) = (@rank(pair), @rank(choices[result]))
-    not (other.0 > best.0 or (other.0 == best.0 and other.1 > best.1))
+    best = choices[result]
+    not (@pair_score(pair) > @pair_score(best)
+      or (@pair_score(pair) == @pair_score(best)
+        and @model.steps_since_try(pair) > @model.steps_since_try(best)))
   }
 
-  choices.find_max_by(pair => @rank(pair)) else never
+  choices.find_max_by(pair => (@pair_score(pair), @model.steps_since_try(pair))) else never
 }
 
-// Returns a pair's estimate plus its bonus, and then how long it has waited, which breaks ties.
-fn Learner.rank(self, pair: PairId) -> (F64, Int) {
+fn Learner.pair_score(self, pair: PairId) -> F64 {
   proved require Int(pair) < @model.pair_count()
+
+  // Even if a tried pair's score is infinite, an untried one has waited longer.
   claim if @model.is_tried(pair) {
-    result.1 < @model.steps
+    @model.steps_since_try(pair) < @model.steps
   } else {
-    result == (F64.infinity(), @model.steps)
+    result == F64.infinity() and @model.steps_since_try(pair) == @model.steps
   }
 
-  waited = @model.steps_since_try(pair)
-  estimate = @estimate_if_tried(pair) else return (F64.infinity(), waited)
-  (estimate + @planner.options.exploration * F64(waited).sqrt(), waited)
+  estimate = @estimate_if_tried(pair) else return F64.infinity()
+  estimate + @planner.options.exploration * F64(@model.steps_since_try(pair)).sqrt()
+}
+
+fn Learner.action_score(self, state: State, action: Action) -> F64 {
+  claim identical(result, @score(state, action))
+
+  if @model.find_pair(state, action) is some(pair) { @pair_score(pair) } else { F64.infinity() }
 }
 
 // Chooses between the ordinary recommendation and the state's current action.
@@ -48,20 +59,8 @@ fn Learner.apply_margin(
   current = @model.current_action(state) else return ordinary
   at = allowed.find(current) else return ordinary
   proof infinity_beats_any_margin(@score(state, ordinary), @score(state, current), margin)
-  is_close = @lead(state, ordinary, current) is some(lead) and lead < margin
-  if is_close { allowed[at] } else { ordinary }
-}
-
-// Returns how far one action's estimate plus bonus is above another's, or none if the state hasn't
-// met both. An untried action's lead over a tried one is infinite.
-fn Learner.lead(self, state: State, action: Action, other: Action) -> F64? {
-  claim (result is none)
-    == (@model.find_pair(state, action) is none or @model.find_pair(state, other) is none)
-  claim if result is some(lead) {
-    identical(lead, @score(state, action) - @score(state, other))
-  }
-
-  @rank(try @model.find_pair(state, action)).0 - @rank(try @model.find_pair(state, other)).0
+  lead = @action_score(state, ordinary) - @action_score(state, current)
+  if lead < margin { allowed[at] } else { ordinary }
 }
 
 proof fn infinity_beats_any_margin(score: F64, other: F64, margin: F64) {
