@@ -15,7 +15,10 @@ test "a forgery can't run out of stack, however deeply it nests" {
 }
 
 test "a forgery with billions of rows that have no fields takes no time" {
-  forged: List<u8> = [187, 255, 255, 255, 255, 0]
+  var forged = List<u8>()
+  wire.put_number(edit forged, wire.rows_tag, u32.max_value())
+  field_count = 0
+  bytes.encode_to(field_count, edit forged)
   lists = Outline { root: 0, forms: [:items([0])] }
   expect convert(forged, lists, lists) == forged
 }

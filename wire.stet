@@ -10,6 +10,8 @@ pub data Malformed {}
 // The number that's written for the name of a field or a case. Two names can have the same one.
 pub type NameNumber = u16
 
+const name_size = 2
+
 pub type Kind =
   // An integer from 0 up.
   | unsigned(u64)
@@ -35,18 +37,48 @@ pub data Value { kind: Kind, head: [u8], parts: List<Offset> }
 // One encoded value, in which any value inside it can be looked up by its offset.
 pub type Values { encoded: [u8], ends: List<Offset> }
 
-// The top three bits of a value's first byte.
+// A value's first byte has a tag in its top three bits, and a number in the other five.
+const tag_mask: u8 = 0b1110_0000
+const number_mask: u8 = 0b0001_1111
+
+const unsigned_tag: u8 = 0
 const negative_tag: u8 = 32
 const bytes_tag: u8 = 64
 const list_tag: u8 = 96
 const record_tag: u8 = 128
-const rows_tag: u8 = 160
+internal const rows_tag: u8 = 160
 const case_tag: u8 = 192
+const special_tag: u8 = 224
 
 // A larger number follows the first byte, which then says how many bytes it takes.
 const max_short_number = 23
 
 internal const none_byte: u8 = 224
+
+type Special =
+  | absent
+  | float(Width)
+  | unsigned_list(Width)
+  | signed_list(Width)
+  | float_list(Width)
+  | reserved
+
+// A special byte has no number. This is what each begins, and how many bytes its numbers take.
+table special(first: u8) -> Special {
+  wire.none_byte => :absent
+  225            => :float(4)
+  226            => :float(8)
+  233            => :unsigned_list(2)
+  234            => :unsigned_list(4)
+  235            => :unsigned_list(8)
+  236            => :signed_list(1)
+  237            => :signed_list(2)
+  238            => :signed_list(4)
+  239            => :signed_list(8)
+  240            => :float_list(4)
+  241            => :float_list(8)
+  else           => :reserved
+}
 
 // Fails unless the bytes are exactly one value.
 internal fn Values.of(encoded: [u8]) -> Values {
@@ -99,12 +131,13 @@ fn read_head(edit input: Cursor) -> (Kind, Size) {
   claim if succeeds { input.remaining() < (old input).remaining() }
 
   first = input.u8()
-  if first >= none_byte { return (read_special(first, edit input), 0) }
+  tag = first & tag_mask
+  if tag == special_tag { return (read_special(first, edit input), 0) }
   number = read_number(first, edit input)
-  if first < negative_tag { return (:unsigned(number), 0) }
-  if first < bytes_tag { return (:other, 0) }
+  if tag == unsigned_tag { return (:unsigned(number), 0) }
+  if tag == negative_tag { return (:other, 0) }
   count = Size.of(number) else fail Malformed {}
-  match first & 224 {
+  match tag {
     wire.list_tag => (:list, count)
     wire.record_tag => (:record(read_names(edit input, count)), count)
     wire.rows_tag => {
@@ -113,7 +146,9 @@ fn read_head(edit input: Cursor) -> (Kind, Size) {
       (:rows(read_names(edit input, field_count)), part_count)
     }
     wire.case_tag => (:case(input.le16()), count)
-    else => (:packed(Packed { width: 1, is_signed: false, numbers: input.bytes(count) }), 0)
+    wire.bytes_tag =>
+      (:packed(Packed { width: 1, is_signed: false, numbers: input.bytes(count) }), 0)
+    else => never
   }
 }
 
@@ -121,44 +156,45 @@ fn read_head(edit input: Cursor) -> (Kind, Size) {
 fn read_special(first: u8, edit input: Cursor) -> Kind {
   claim input.remaining() <= (old input).remaining()
 
-  if first == none_byte { return :other }
-  width = number_width(first) else fail Malformed {}
-  count = if first is 225 | 226 { 1 } else { read_count(edit input) }
-  numbers = input.bytes(count * width)
-  if first is 233..=239 {
-    :packed(Packed { width, is_signed: first >= 236, numbers })
-  } else {
-    :other
+  match special(first) {
+    :absent => {}
+    :float(width) => _ = input.bytes(width)
+    :float_list(width) => _ = read_numbers(edit input, width)
+    :unsigned_list(width) =>
+      return :packed(Packed { width, is_signed: false, numbers: read_numbers(edit input, width) })
+    :signed_list(width) =>
+      return :packed(Packed { width, is_signed: true, numbers: read_numbers(edit input, width) })
+    :reserved => fail Malformed {}
   }
+
+  :other
 }
 
-// How many bytes each number takes, in a float or a packed list that begins with this byte.
-table number_width(first: u8) -> Width? {
-  236                      => 1
-  233 or 237               => 2
-  225 or 234 or 238 or 240 => 4
-  226 or 235 or 239 or 241 => 8
-  else                     => none
+fn read_numbers(edit input: Cursor, width: Width) -> [u8] {
+  claim input.remaining() <= (old input).remaining()
+
+  count = read_count(edit input)
+  input.bytes(count * width)
 }
 
 fn read_names(edit input: Cursor, count: Size) -> List<NameNumber> {
   claim input.remaining() <= (old input).remaining()
 
-  input.bytes(2 * count).chunks(2).filter_map(name => name.le16(0))
+  input.bytes(name_size * count).chunks(name_size).filter_map(name => name.le16(0))
 }
 
 fn read_count(edit input: Cursor) -> Size {
   claim input.remaining() <= (old input).remaining()
 
   first = input.u8()
-  if first >= negative_tag { fail Malformed {} }
+  if first & tag_mask != unsigned_tag { fail Malformed {} }
   Size.of(read_number(first, edit input)) else fail Malformed {}
 }
 
 fn read_number(first: u8, edit input: Cursor) -> u64 {
   claim input.remaining() <= (old input).remaining()
 
-  short = first & 31
+  short = first & number_mask
   if short <= max_short_number {
     short
   } else {
@@ -172,9 +208,11 @@ fn little_endian(digits: [u8]) -> u64 {
   number
 }
 
+const sign_bit: u8 = 0b1000_0000
+
 internal fn Packed.unpack(self) -> List<i128> {
   @numbers.chunks(@width).map(digits => {
-    if @is_signed and digits.last() is some(128..=255) {
+    if @is_signed and digits.last() is some(highest) and highest & sign_bit != 0 {
       -1 - i128(little_endian(digits.map(digit => ~digit)))
     } else {
       i128(little_endian(digits))
@@ -191,7 +229,7 @@ internal fn put_case_head(edit output: List<u8>, name: NameNumber, part_count: S
   output.put_le16(name)
 }
 
-fn put_number(edit output: List<u8>, tag: u8, number: u64) {
+internal fn put_number(edit output: List<u8>, tag: u8, number: u64) {
   // An integer from 0 up is written as a number whose tag is 0.
   start = output.size
   bytes.encode_to(number, edit output)
