@@ -4,9 +4,11 @@
 // This only sees to what Stet's reader can't tell from the bytes. It copies all else as it is, and
 // the reader then fills in defaults, runs upgrades and refuses what doesn't fit.
 
+part conversion_widening
+
 import bytes
 import ./outline { CaseValue, Codes, Form, FormId, Outline, Record }
-import ./wire { NameNumber, Offset, Values }
+import ./wire { Kind, NameNumber, Offset, Values }
 
 data Unreadable {}
 
@@ -55,18 +57,11 @@ fn Converter.write_head(
 ) -> List<Step> {
   value = @values.at(start)
   (saved, now) = @forms(saved_id, now_id)
+  if @widen(edit output, value.kind, saved, now) { return [] }
   var steps = List<Step>()
   match (value.kind, saved, now) {
     (_, :coded(saved_codes), :coded(now_codes)) =>
       output.extend(convert_code(@values.bytes_at(start), saved_codes, now_codes))
-    (:unsigned(number), :integer, :wide_integer) => put_integer(edit output, number, now)
-    (:packed(packed), :items([saved_item]), :items([now_item]))
-        if @needs_unpacking(saved_item, now_item) => {
-      numbers = packed.unpack()
-      (_, form) = @forms(saved_item, now_item)
-      wire.put_list_head(edit output, numbers.size)
-      for number in numbers { put_integer(edit output, number, form) }
-    }
     (:list, :items(saved_items), :items(now_items)) => {
       output.extend(value.head)
       for at, part in value.parts {
@@ -115,23 +110,9 @@ fn Converter.forms(self, saved_id: FormId, now_id: FormId) -> (read Form, read F
   (saved, @now.get(id) else fail Unreadable {})
 }
 
-// Returns whether integers have been widened or upgraded to a type whose lists aren't packed.
-fn Converter.needs_unpacking(self, saved_id: FormId, now_id: FormId) -> Bool {
-  @saved.get(saved_id) is some(:integer) and @now.get(now_id) is some(:wide_integer | :record(_))
-}
-
 fn in_turn<T: Plain>(items: [T], at: Size) -> T {
   if items.is_empty() { fail Unreadable {} }
   items[at % items.size]
-}
-
-fn put_integer(edit output: List<u8>, number: i128, form: Form) {
-  match u64.of(number) {
-    // An i128 and a U128 both read their high and low words.
-    some(low) if form is :wide_integer => bytes.encode_to((0, low), edit output)
-    some(low) => bytes.encode_to(low, edit output)
-    none => bytes.encode_to(number, edit output)
-  }
 }
 
 fn Converter.field_step(
