@@ -4,7 +4,7 @@
 // This only sees to what Stet's reader can't tell from the bytes. It copies all else as it is, and
 // the reader then fills in defaults, runs upgrades and refuses what doesn't fit.
 
-part conversion_widening
+part conversion_cases, conversion_widening
 
 import bytes
 import ./outline { CaseValue, Codes, Form, FormId, Outline, Record }
@@ -129,68 +129,4 @@ fn Converter.field_step(
   now_field = now.fields.get(name) else return :keep(part)
   if saved_field.name != now_field.name { fail Unreadable {} }
   :convert(part, saved_field.form, now_field.form)
-}
-
-// Returns a step for each value that a case now has. Fails if that would lose a value that wasn't
-// removed, or make one up that isn't a named, optional field.
-fn case_steps(
-  parts: [Offset],
-  saved: [CaseValue],
-  now: [CaseValue],
-  removed: [Text],
-) -> List<Step> {
-  if parts.size != saved.size { fail Unreadable {} }
-
-  // These have no namesake in the other list, and are paired in order.
-  var unplaced = List<Int>(), vacant = List<Int>()
-  for at, value in saved {
-    if find_namesake(value, now) is none and not removed.any(name => value.name == name) {
-      unplaced.push(at)
-    }
-  }
-
-  for at, value in now {
-    if find_namesake(value, saved) is none { vacant.push(at) }
-  }
-
-  for _ in unplaced.size..vacant.size {
-    added = vacant.find_last_where(
-      at => now.get(at) is some(value) and value.name is not none and value.is_optional
-    )
-    _ = vacant.remove(added else fail Unreadable {})
-  }
-
-  if unplaced.size != vacant.size { fail Unreadable {} }
-  var steps = List<Step>()
-  for at, target in now {
-    source = find_namesake(target, saved) else vacant.find(at).map(rank => unplaced[rank])
-    if source is some(from) and saved.get(from) is some(value) {
-      // A value can only gain or lose a name if it doesn't move.
-      is_named_in_place = from == at and (value.name is none or target.name is none)
-      if value.name != target.name and not is_named_in_place { fail Unreadable {} }
-      steps.push(:convert(parts[from], value.form, target.form))
-    } else {
-      steps.push(:add_none)
-    }
-  }
-
-  steps
-}
-
-fn find_namesake(value: CaseValue, others: [CaseValue]) -> Int? {
-  name = try value.name
-  others.find_where(other => other.name == name)
-}
-
-// A case that's gone was renamed if a new one has its code, and was otherwise removed.
-fn convert_code(code: [u8], saved: Codes, now: Codes) -> [u8] {
-  name = saved.names.get(code) else return code
-
-  // A lookup would hash the name for each value, and a forged name can be of any length.
-  for now_name, now_code in now.codes {
-    if now_name == name { return now_code }
-  }
-
-  if now.names.get(code) is some(now_name) and saved.codes.has(now_name) { fail Unreadable {} }
-  code
 }
