@@ -7,7 +7,7 @@
 part conversion_cases, conversion_widening
 
 import bytes
-import ./outline { CaseValue, Codes, Form, FormId, Outline, Record }
+import ./outline { Case, CaseValue, Codes, Form, FormId, Outline, Record }
 import ./wire { Kind, NameNumber, Offset, Values }
 
 data Unreadable {}
@@ -37,7 +37,7 @@ fn Converter.run(self, first: Step, saved_size: Size) -> List<u8> {
     match step {
       :convert(start, saved_id, now_id) => {
         conversions_left = Size.of(conversions_left - 1) else fail Unreadable {}
-        steps.append(@write_head(edit output, start, saved_id, now_id).reversed())
+        steps.append(@convert_value(edit output, start, saved_id, now_id).reversed())
       }
       :keep(start) => output.extend(@values.bytes_at(start))
       :add_none => output.push(wire.none_byte)
@@ -47,8 +47,9 @@ fn Converter.run(self, first: Step, saved_size: Size) -> List<u8> {
   output
 }
 
-// Returns the steps that write the rest of the value.
-fn Converter.write_head(
+// Chooses a value's conversion, by how it's written and its two forms. This writes all of the value
+// but the ones inside it, and returns the steps for those.
+fn Converter.convert_value(
   self,
   edit output: List<u8>,
   start: Offset,
@@ -58,42 +59,32 @@ fn Converter.write_head(
   value = @values.at(start)
   (saved, now) = @forms(saved_id, now_id)
   if @widen(edit output, value.kind, saved, now) { return [] }
-  var steps = List<Step>()
   match (value.kind, saved, now) {
-    (_, :coded(saved_codes), :coded(now_codes)) =>
+    (_, :coded(saved_codes), :coded(now_codes)) => {
       output.extend(convert_code(@values.bytes_at(start), saved_codes, now_codes))
+      []
+    }
     (:list, :items(saved_items), :items(now_items)) => {
       output.extend(value.head)
-      for at, part in value.parts {
-        steps.push(:convert(part, in_turn(saved_items, at), in_turn(now_items, at)))
-      }
+      item_steps(value.parts, saved_items, now_items)
     }
     (:rows(names), :items(saved_items), :items(now_items)) if not names.is_empty() => {
       output.extend(value.head)
-      for at, part in value.parts {
-        row = at / names.size
-        steps.push(
-          @field_step(part, in_turn(names, at), in_turn(saved_items, row), in_turn(now_items, row))
-        )
-      }
+      @row_steps(value.parts, names, saved_items, now_items)
     }
     (:record(names), _, _) => {
       output.extend(value.head)
-      for at, part in value.parts {
-        steps.push(@field_step(part, in_turn(names, at), saved_id, now_id))
-      }
+      @record_steps(value.parts, names, saved_id, now_id)
     }
     (:case(number), :variant(saved_variant), :variant(now_variant))
         if saved_variant.cases.get(number) is some(saved_case)
           and now_variant.cases.get(number) is some(now_case) => {
-      if saved_case.name != now_case.name { fail Unreadable {} }
-      steps = case_steps(value.parts, saved_case.values, now_case.values, now_variant.removed)
+      steps = case_steps(value.parts, saved_case, now_case, now_variant.removed)
       wire.put_case_head(edit output, number, steps.size)
+      steps
     }
-    else => steps.push(:keep(start))
+    else => [:keep(start)]
   }
-
-  steps
 }
 
 // Returns the saved form, and the one that it's first read as, before any upgrades.
@@ -110,9 +101,46 @@ fn Converter.forms(self, saved_id: FormId, now_id: FormId) -> (read Form, read F
   (saved, @now.get(id) else fail Unreadable {})
 }
 
-fn in_turn<T: Plain>(items: [T], at: Size) -> T {
-  if items.is_empty() { fail Unreadable {} }
-  items[at % items.size]
+fn item_steps(parts: [Offset], saved: [FormId], now: [FormId]) -> List<Step> {
+  var steps = List<Step>()
+  for at, part in parts {
+    steps.push(:convert(part, in_turn(saved, at), in_turn(now, at)))
+  }
+
+  steps
+}
+
+fn Converter.row_steps(
+  self,
+  parts: [Offset],
+  names: [NameNumber],
+  saved: [FormId],
+  now: [FormId],
+) -> List<Step> {
+  require not names.is_empty()
+
+  var steps = List<Step>()
+  for at, part in parts {
+    row = at / names.size
+    steps.push(@field_step(part, in_turn(names, at), in_turn(saved, row), in_turn(now, row)))
+  }
+
+  steps
+}
+
+fn Converter.record_steps(
+  self,
+  parts: [Offset],
+  names: [NameNumber],
+  saved_id: FormId,
+  now_id: FormId,
+) -> List<Step> {
+  var steps = List<Step>()
+  for at, part in parts {
+    steps.push(@field_step(part, in_turn(names, at), saved_id, now_id))
+  }
+
+  steps
 }
 
 fn Converter.field_step(
@@ -129,4 +157,11 @@ fn Converter.field_step(
   now_field = now.fields.get(name) else return :keep(part)
   if saved_field.name != now_field.name { fail Unreadable {} }
   :convert(part, saved_field.form, now_field.form)
+}
+
+// This wraps round because what repeats is only listed once. A List has one form for all of its
+// items, a Map has two for its keys and values in turn, and rows share one list of names.
+fn in_turn<T: Plain>(items: [T], at: Size) -> T {
+  if items.is_empty() { fail Unreadable {} }
+  items[at % items.size]
 }

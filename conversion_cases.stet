@@ -7,18 +7,13 @@ part of conversion
 type Leftovers { saved: List<Int>, now: List<Int> } where saved.size == now.size
 
 // Returns a step for each value that a case now has.
-fn case_steps(
-  parts: [Offset],
-  saved: [CaseValue],
-  now: [CaseValue],
-  removed: [Text],
-) -> List<Step> {
-  if parts.size != saved.size { fail Unreadable {} }
-  leftovers = Leftovers.of(saved, now, removed)
+fn case_steps(parts: [Offset], saved: Case, now: Case, removed: [Text]) -> List<Step> {
+  if saved.name != now.name or parts.size != saved.values.size { fail Unreadable {} }
+  leftovers = Leftovers.of(saved.values, now.values, removed)
   var steps = List<Step>()
-  for at, target in now {
-    source = find_namesake(target, saved) else leftovers.source_of(at)
-    if source is some(from) and saved.get(from) is some(value) {
+  for at, target in now.values {
+    source = find_namesake(target, saved.values) else leftovers.source_of(at)
+    if source is some(from) and saved.values.get(from) is some(value) {
       if not can_become(value, target, has_moved: from != at) { fail Unreadable {} }
       steps.push(:convert(parts[from], value.form, target.form))
     } else {
