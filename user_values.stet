@@ -1,4 +1,5 @@
-// How the user's own states and actions are written to a save, and read back.
+// How the user's own states and actions are written to a save, and read back. An `Item` is one of
+// them, and an `ItemList` is a `List<Item>`, which is what's written and outlined.
 //
 // `bytes.encode` and `try_decode` only handle records' versions if the outermost type is marked as
 // saved, so this turns those on by hand. A marked wrapper would do too, but the user's
@@ -9,11 +10,13 @@ import format
 import ./conversion
 import ./outline { Outline }
 
-const outline_of<T: Bytes<Anywhere>>: Outline = Outline.of(bytes.layout<List<T>, Anywhere>)
-internal const encoded_outline<T: Bytes<Anywhere>>: List<u8> = bytes.encode(outline_of<T>)
+const outline_of<Item: Bytes<Anywhere>>: Outline = Outline.of(bytes.layout<List<Item>, Anywhere>)
+internal const encoded_outline<Item: Bytes<Anywhere>>: List<u8> = bytes.encode(outline_of<Item>)
 
-internal fn encode<T: Bytes<Anywhere>>(values: T) -> List<u8> fails TooDeep {
-  _ = format.to_write<T, bytes.Format<Anywhere>>  // This stops the build if a type lacks its line.
+internal fn encode<ItemList: Bytes<Anywhere>>(values: ItemList) -> List<u8> fails TooDeep {
+  // This stops the build if a type lacks its line.
+  _ = format.to_write<ItemList, bytes.Format<Anywhere>>
+
   var encoded = List<u8>()
   var out = bytes.Out.onto(edit encoded)
   out.use_versions()
@@ -24,21 +27,21 @@ internal fn encode<T: Bytes<Anywhere>>(values: T) -> List<u8> fails TooDeep {
 }
 
 // Returns none if the values can't be read as this type. `version` is that of the save's format.
-internal fn decode<T: Owned + Bytes<Anywhere>>(
+internal fn decode<Item: Owned + Bytes<Anywhere>>(
   encoded: [u8],
   saved_outline: [u8],
   version: u8,
-) -> List<T>? {
+) -> List<Item>? {
   // Version 1 has no outline, and doesn't say whether it has the records' versions.
-  if version == 1 { return bytes.try_decode<List<T>>(encoded) }
-  if saved_outline == encoded_outline<T> { return decode_with_versions<List<T>>(encoded) }
+  if version == 1 { return bytes.try_decode<List<Item>>(encoded) }
+  if saved_outline == encoded_outline<Item> { return decode_with_versions<List<Item>>(encoded) }
   saved = try bytes.try_decode<Outline>(saved_outline)
-  decode_with_versions<List<T>>(try conversion.convert(encoded, saved, outline_of<T>))
+  decode_with_versions<List<Item>>(try conversion.convert(encoded, saved, outline_of<Item>))
 }
 
-fn decode_with_versions<T: Owned + Bytes<Anywhere>>(encoded: [u8]) -> T? {
+fn decode_with_versions<ItemList: Owned + Bytes<Anywhere>>(encoded: [u8]) -> ItemList? {
   var input = try bytes.In.of(encoded, 0)
   _ = input.use_versions(true)
-  values = try T.get_whole(edit input)
+  values = try ItemList.get_whole(edit input)
   if input.ended(encoded) { some(values) } else { none }
 }
