@@ -1,10 +1,7 @@
 // A margin keeps a state on its current action, unless a switch is worth that much.
 
-import bytes { Bytes }
 import sweeping { Learner, Margin, Options }
-
-type Place is Bytes = porch | hall | cellar
-type Move is Bytes = red | green | blue | enter | dig | sweep
+import ./hall { Move, Place }
 
 const doors: List<Move> = [:red, :green]
 
@@ -35,7 +32,7 @@ test "an untried action goes first, whatever the margin" {
   var learner = red_leads_by_half()
   margin: Margin = each(100.0, 1e250)
   expect learner.recommend_with_margin(:hall, [:red, :green, :blue], margin) == :blue
-  expect learner.recommend_with_margin(:cellar, [:dig, :sweep], margin) == :dig
+  expect learner.recommend_with_margin(:cellar, [:dig, :enter], margin) == :dig
 }
 
 test "only an accepted report from a state changes its current action" {

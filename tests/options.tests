@@ -1,5 +1,5 @@
 import sweeping { Discount, Learner, Margin, Options, Reward }
-import ./hall { expect_entering, seen_the_hall, settle }
+import ./hall { expect_entering, expect_entering_once_settled, seen_the_hall, settle }
 
 test "the defaults are those that the README gives" {
   expect Options {} == Options {
@@ -54,15 +54,13 @@ test "a new discount or initial value queues what it affects, and makes no updat
   learner.set_options(Options { ..learner.options(), discount: 0.9 })
   expect_entering(learner, 4.5)
   expect learner.backlog() == 1
-  settle(edit learner)
-  expect_entering(learner, 8.1)
+  expect_entering_once_settled(edit learner, 8.1)
 
   _ = learner.recommend(:hall, [:green, :blue])
   learner.set_options(Options { ..learner.options(), initial_value: 20.0 })
   expect_entering(learner, 8.1)
   expect learner.estimate(:hall, :blue) is none and learner.backlog() == 1
-  settle(edit learner)
-  expect_entering(learner, 18.0)
+  expect_entering_once_settled(edit learner, 18.0)
   expect learner.estimate(:hall, :green) == 9.0 and learner.steps() == 3
 }
 

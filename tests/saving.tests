@@ -3,7 +3,7 @@
 import bytes { Anywhere, Bytes }
 import random
 import sweeping { Learner, Options, Outcome }
-import ./hall { Move, Place, expect_entering, seen_the_hall, settle }
+import ./hall { Move, Place, expect_entering, expect_entering_once_settled, seen_the_hall, settle }
 
 fn reloaded<State: Key + Copy + Owned + Bytes<Anywhere>, Action: Key + Copy + Owned + Bytes<Anywhere>>(
   learner: Learner<State, Action>,
@@ -34,8 +34,7 @@ test "it keeps its lists, and where it was cut short" {
     learner.observe(:porch, :enter, 0.0, outcome)
     learner = reloaded(learner)
     _ = learner.recommend(:hall, [])
-    settle(edit learner)
-    expect_entering(learner, expected)
+    expect_entering_once_settled(edit learner, expected)
   }
 }
 
@@ -44,15 +43,13 @@ test "it keeps the work that new options called for, and takes more new options"
   settle(edit learner)
   learner.set_options(Options { ..learner.options(), discount: 0.9 })
   learner = reloaded(learner)
-  settle(edit learner)
-  expect_entering(learner, 8.1)
+  expect_entering_once_settled(edit learner, 8.1)
 
   _ = learner.recommend(:hall, [:green, :blue])
   learner.set_options(Options { ..learner.options(), initial_value: 20.0 })
   expect_entering(learner, 8.1)
   expect learner.estimate(:hall, :blue) is none and learner.backlog() == 1
-  settle(edit learner)
-  expect_entering(learner, 18.0)
+  expect_entering_once_settled(edit learner, 18.0)
   expect learner.estimate(:hall, :green) == 9.0 and learner.steps() == 3
 }
 
@@ -114,8 +111,7 @@ test "the same calls still give the second version's bytes, and each version's r
   learner = Learner<Place, Move>.restore(each(version_1, version_2))
   expect learner.save() == version_2
   _ = learner.recommend(:hall, [])
-  settle(edit learner)
-  expect_entering(learner, 2.5)
+  expect_entering_once_settled(edit learner, 2.5)
 }
 
 // Between them, these have every form that a save's outline can hold.
