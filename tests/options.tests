@@ -1,5 +1,5 @@
 import sweeping { Discount, Learner, Margin, Options, Reward }
-import ./hall { expect_entering, expect_entering_once_settled, seen_the_hall, settle }
+import ./hall { Move, Place, expect_entering, expect_entering_once_settled, seen_the_hall, settle }
 
 test "the defaults are those that the README gives" {
   expect Options {} == Options {
@@ -52,6 +52,9 @@ test "a new discount or initial value queues what it affects, and makes no updat
   var learner = seen_the_hall()
   settle(edit learner)
   learner.set_options(Options { ..learner.options(), discount: 0.9 })
+
+  // A restored learner keeps that work, and takes more new options in the same way.
+  if each(false, true) { learner = Learner<Place, Move>.restore(learner.save()) }
   expect_entering(learner, 4.5)
   expect learner.backlog() == 1
   expect_entering_once_settled(edit learner, 8.1)

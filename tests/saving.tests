@@ -3,7 +3,7 @@
 import bytes { Anywhere, Bytes }
 import random
 import sweeping { Learner, Options, Outcome }
-import ./hall { Move, Place, expect_entering, expect_entering_once_settled, seen_the_hall, settle }
+import ./hall { Move, Place, expect_entering, expect_entering_once_settled, seen_the_hall }
 
 fn reloaded<State: Key + Copy + Owned + Bytes<Anywhere>, Action: Key + Copy + Owned + Bytes<Anywhere>>(
   learner: Learner<State, Action>,
@@ -36,21 +36,6 @@ test "it keeps its lists, and where it was cut short" {
     _ = learner.recommend(:hall, [])
     expect_entering_once_settled(edit learner, expected)
   }
-}
-
-test "it keeps the work that new options called for, and takes more new options" {
-  var learner = seen_the_hall()
-  settle(edit learner)
-  learner.set_options(Options { ..learner.options(), discount: 0.9 })
-  learner = reloaded(learner)
-  expect_entering_once_settled(edit learner, 8.1)
-
-  _ = learner.recommend(:hall, [:green, :blue])
-  learner.set_options(Options { ..learner.options(), initial_value: 20.0 })
-  expect_entering(learner, 8.1)
-  expect learner.estimate(:hall, :blue) is none and learner.backlog() == 1
-  expect_entering_once_settled(edit learner, 18.0)
-  expect learner.estimate(:hall, :green) == 9.0 and learner.steps() == 3
 }
 
 test "it lists the same states and actions" {
