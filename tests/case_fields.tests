@@ -3,6 +3,7 @@
 import bytes { Bytes }
 import sweeping { Learner }
 import ./nests { Nest, expect_restored_inside }
+import ./two_states { expect_two_states, save_two_states }
 
 type Move is Bytes = wait | ship(source: Int, target: Int)
 type Reordered is Bytes = wait | ship(target: Int, source: Int)
@@ -32,17 +33,14 @@ type UnnamedSource is Bytes = wait | ship(Int, target: Int)
 type RenamedSource is Bytes = wait | ship(origin: Int, target: Int)
 
 test "a case's field can only be renamed by way of a save in which it has no name" {
-  var learner = Learner<Move, Int>.new()
-  learner.observe(:ship(source: 1, target: 2), 0, -5.0, :ended)
-  learner.observe(:ship(source: 2, target: 1), 0, 9.0, :ended)
-  expect Learner<RenamedSource, Int>.restore(learner.save()) fails :unreadable_states
+  saved = save_two_states<Move>(:ship(source: 1, target: 2), :ship(source: 2, target: 1))
+  expect Learner<RenamedSource, Int>.restore(saved) fails :unreadable_states
 
-  unnamed = Learner<UnnamedSource, Int>.restore(learner.save())
-  renamed = Learner<RenamedSource, Int>.restore(unnamed.save())
-  expect renamed.reported()
-    == [(:ship(origin: 1, target: 2), [0]), (:ship(origin: 2, target: 1), [0])]
-  expect renamed.estimate(:ship(origin: 1, target: 2), 0) == -5.0
-  expect renamed.estimate(:ship(origin: 2, target: 1), 0) == 9.0
+  expect_two_states<RenamedSource>(
+    Learner<UnnamedSource, Int>.restore(saved).save(),
+    :ship(origin: 1, target: 2),
+    :ship(origin: 2, target: 1),
+  )
 }
 
 type Trip is Bytes = go(Int, source: Int, Int, target: Int, load: Move)

@@ -1,8 +1,8 @@
 // A record gets just the upgrades that came after it was saved.
 
 import bytes { Anywhere, Bytes }
-import sweeping { Learner }
 import ./nests { Marked, Nest, Record, expect_restored, expect_restored_inside }
+import ./two_states { expect_two_states, save_two_states }
 
 // A shelf's stock was first in dozens, then in items, and then included five on display.
 data ShelfV1 { stock: u16 }
@@ -44,12 +44,8 @@ StoreV2 is Bytes {
   }
 }
 
-// The one action paid -5 with a stock of 1, and 9 with a stock of 12.
 fn save_stocks<State: Key + Copy + Owned + Bytes<Anywhere>>(state: fn(u16) -> State) -> List<u8> {
-  var learner = Learner<State, Int>.new()
-  learner.observe(state(1), 0, -5.0, :ended)
-  learner.observe(state(12), 0, 9.0, :ended)
-  learner.save()
+  save_two_states(state(1), state(12))
 }
 
 // Returns the restored learner's own save.
@@ -59,9 +55,7 @@ fn expect_stocks<State: Key + Copy + Owned + Bytes<Anywhere>>(
   high: u16,
   state: fn(u16) -> State,
 ) -> ignorable List<u8> {
-  learner = Learner<State, Int>.restore(saved)
-  expect learner.reported() == [(state(low), [0]), (state(high), [0])]
-  expect learner.estimate(state(low), 0) == -5.0 and learner.estimate(state(high), 0) == 9.0
+  learner = expect_two_states(saved, state(low), state(high))
   expect learner.tries(state(1), 0) == Int(low == 1)
   learner.save()
 }

@@ -1,27 +1,16 @@
 // A widened integer keeps its value.
 
-import bytes { Anywhere, Bytes }
-import sweeping { Learner }
+import bytes { Bytes }
 import u128 { U128 }
 import ./nests { Nest, expect_restored, expect_restored_inside }
-
-fn expect_widened<State: Key + Copy + Owned + Bytes<Anywhere>>(
-  saved: [State; 2],
-  meant: [i128; 2],
-) {
-  var narrow = Learner<State, Int>.new()
-  narrow.observe(saved[0], 0, -5.0, :ended)
-  narrow.observe(saved[1], 0, 9.0, :ended)
-  wide = Learner<i128, Int>.restore(narrow.save())
-  expect wide.reported() == [(meant[0], [0]), (meant[1], [0])]
-  expect wide.estimate(meant[0], 0) == -5.0 and wide.estimate(meant[1], 0) == 9.0
-}
+import ./two_states { expect_two_states, save_two_states }
 
 test "64-bit states can be widened to 128 bits" {
-  expect_widened<u64>([3, 7], [3, 7])
-  expect_widened<Int>([-3, 7], [-3, 7])
-  expect_widened<u64>([0, u64.max_value()], [0, (i128(1) << 64) - 1])
-  expect_widened<Int>([Int.min_value(), Int.max_value()], [Int.min_value(), Int.max_value()])
+  expect_two_states<i128>(save_two_states<u64>(3, 7), 3, 7)
+  expect_two_states<i128>(save_two_states<Int>(-3, 7), -3, 7)
+  expect_two_states<i128>(save_two_states<u64>(0, u64.max_value()), 0, (i128(1) << 64) - 1)
+  (lowest, highest) = (Int.min_value(), Int.max_value())
+  expect_two_states<i128>(save_two_states<Int>(lowest, highest), lowest, highest)
 }
 
 test "a byte keeps its value in a wider type, wherever it is" (nest: Nest<u8>) {
