@@ -77,17 +77,21 @@ fn expect_rest(edit learner: Learner<Place, Move>) {
   }
 }
 
+// Changes up to three bytes. Small numbers are the likeliest to pass for ids and counts.
+fn scrambled(edit rng: random.Rng, whole: [u8], chance_of_small: F64) -> List<u8> {
+  var forged = copy whole
+  for _ in 0..rng.between(1, 3) {
+    forged[rng.below(whole.size)] = u8(rng.below(if rng.chance(chance_of_small) { 8 } else { 256 }))
+  }
+
+  forged
+}
+
 test "a forgery with a few bytes changed does no harm" (seed: u32) {
   var rng = random.new(seed)
   whole = without_checksum(busy_save())
   for _ in 0..200 {
-    var forged = copy whole
-    for _ in 0..rng.between(1, 3) {
-      // Small numbers are the likeliest to pass for ids and counts.
-      forged[rng.below(whole.size)] = u8(rng.below(if rng.chance(0.7) { 8 } else { 256 }))
-    }
-
-    expect_harmless(forged)
+    expect_harmless(scrambled(edit rng, whole, chance_of_small: 0.7))
   }
 }
 
@@ -138,11 +142,7 @@ test "a forgery does no harm when the types have changed" (seed: u32) {
   whole = without_checksum(save_job(:carry([crate, crate], :carry([], :rest))))
   expect Learner<ChangedJob, i128>.restore(with_checksum(whole)).steps() == 1
   for _ in 0..200 {
-    var forged = copy whole
-    for _ in 0..rng.between(1, 3) {
-      forged[rng.below(whole.size)] = u8(rng.below(if rng.chance(0.5) { 8 } else { 256 }))
-    }
-
+    forged = scrambled(edit rng, whole, chance_of_small: 0.5)
     learner = Learner<ChangedJob, i128>.restore(with_checksum(forged)) catch _ { continue }
     expect Learner<ChangedJob, i128>.restore(learner.save()).reported() == learner.reported()
   }
