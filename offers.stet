@@ -1,4 +1,8 @@
-// What has been on offer in one state, which decides what planning takes the state to be worth.
+// The lists of allowed actions that one state remembers, which decide what planning takes the state
+// to be worth.
+//
+// Only what's saved calls them offers. Users' programs record this file's name and its type's, so a
+// new name for either would stop their releases until they ran `stet accept`.
 
 import bytes { Bytes }
 import ./model { PairId }

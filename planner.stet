@@ -21,7 +21,7 @@ type StateEstimate {
   value: F64,
   // At least twice the most that rounding can have moved that mean. It's 0 if the lists don't vary.
   rounding: F64 = 0.0,
-  offers: Offers = Offers.new(),
+  lists: Offers = Offers.new(),
   // What each list is worth, from the oldest.
   worths: ProofOnly<List<F64>> = proof_only([]),
 }
@@ -40,7 +40,7 @@ pub type Planner {
   claim every method except [sweep, update, set_options, reset_untried] {
     @keeps_estimates(old self, except: none)
   }
-  claim every method except [notice, remember] { @keeps_offers(old self, except: none) }
+  claim every method except [notice, remember] { @keeps_lists(old self, except: none) }
   // Work only leaves the queue in a sweep.
   claim every method except [sweep] { @queue.has_all_of(old @queue) }
 
@@ -84,7 +84,7 @@ internal fn Planner.notice<State: Key + Copy + Owned, Action: Key + Copy + Owned
   reward: F64,
   next: StateId?,
 ) {
-  proved require @has_ids_of(model) and @has_offers(model, except: pair)
+  proved require @has_ids_of(model) and @has_explored_where_tried(model, except: pair)
   proved require @has_queued_work(except: none) and @has_state_values(except: none)
   proved require model.is_tried(pair)
   proved require if next is some(reached) { Int(reached) < model.state_count() }
@@ -92,8 +92,8 @@ internal fn Planner.notice<State: Key + Copy + Owned, Action: Key + Copy + Owned
 
   // The pair joins its state's latest list.
   spec origin = model.state_of(pair)
-  claim @offers(origin).has_joined((old self).offers(origin), pair)
-  claim @keeps_offers(old self, except: origin)
+  claim @lists(origin).has_joined((old self).lists(origin), pair)
+  claim @keeps_lists(old self, except: origin)
   claim @passes_back(old self, model, origin, except: pair)
 
   // The pending change is the mean surprise of all the pair's tries, so this is a running mean.
@@ -103,7 +103,7 @@ internal fn Planner.notice<State: Key + Copy + Owned, Action: Key + Copy + Owned
   @set_pending_change(pair, pending + (surprise - pending) / F64(model.tally(pair).tries))
 
   state = model.state_of(pair)
-  @states[state.position(@states.size)].offers.join(pair)
+  @states[state.position(@states.size)].lists.join(pair)
   @revalue(model, state)
 }
 
@@ -112,16 +112,16 @@ internal fn Planner.remember<State: Key + Copy + Owned, Action: Key + Copy + Own
   edit self,
   model: Model<State, Action>,
   state: StateId,
-  take choices: List<PairId>,
+  take list: List<PairId>,
 ) {
   proved require @fits(model) and Int(state) < model.state_count()
-  proved require every pair in choices { model.is_in(pair, state) }
+  proved require every pair in list { model.is_in(pair, state) }
   claim @fits(model)
-  claim @offers(state).has_remembered((old self).offers(state), choices)
-  claim @keeps_offers(old self, except: state)
+  claim @lists(state).has_remembered((old self).lists(state), list)
+  claim @keeps_lists(old self, except: state)
   claim @passes_back(old self, model, state, except: none)
 
-  @states[state.position(@states.size)].offers.remember(choices)
+  @states[state.position(@states.size)].lists.remember(list)
   @revalue(model, state)
 }
 
@@ -247,7 +247,7 @@ fn Planner.update<State: Key + Copy + Owned, Action: Key + Copy + Owned>(
   model: Model<State, Action>,
   pair: PairId,
 ) {
-  proved require @has_ids_of(model) and @has_offers(model, except: none)
+  proved require @has_ids_of(model) and @has_explored_where_tried(model, except: none)
   proved require @has_queued_work(except: pair) and @has_state_values(except: none)
   proved require model.is_tried(pair) and not @queue.has(pair)
 
@@ -320,15 +320,15 @@ fn Planner.total_future(self, tally: Tally) -> (F64, F64, F64) {
   (total, size, rounding)
 }
 
-// Sets a state's value from its offers, and passes any change back to the pairs that lead to it.
+// Sets a state's value from its lists, and passes any change back to the pairs that lead to it.
 fn Planner.revalue<State: Key + Copy + Owned, Action: Key + Copy + Owned>(
   edit self,
   model: Model<State, Action>,
   state: StateId,
 ) {
-  proved require @has_ids_of(model) and @has_offers(model, except: none)
+  proved require @has_ids_of(model) and @has_explored_where_tried(model, except: none)
   proved require @has_queued_work(except: none) and @has_state_values(except: state)
-  proved require Int(state) < @states.size and not @offers(state).is_unexplored()
+  proved require Int(state) < @states.size and not @lists(state).is_unexplored()
   claim @fits(model)
   claim @passes_back(old self, model, state, except: none)
 
@@ -359,15 +359,15 @@ fn Planner.revalue<State: Key + Copy + Owned, Action: Key + Copy + Owned>(
   }
 }
 
-// Sets each state's value from its offers, and passes nothing back.
+// Sets each state's value from its lists, and passes nothing back.
 fn Planner.value_every_state(edit self) {
-  proved require @has_offered_pairs()
+  proved require @has_listed_pairs()
   claim @states.size == old @states.size and @has_state_values(except: none)
 
   for at in 0..@states.size {
     invariant every done in 0..at { @has_value(@states[done]) }
 
-    if @states[at].offers.is_empty() {
+    if @states[at].lists.is_empty() {
       @states[at].value = @options.initial_value
       @states[at].rounding = 0.0
     } else {
@@ -377,9 +377,9 @@ fn Planner.value_every_state(edit self) {
 }
 
 fn Planner.set_value(edit self, state: StateId) {
-  proved require Int(state) < @states.size and @has_offered_pairs()
+  proved require Int(state) < @states.size and @has_listed_pairs()
 
-  (value, rounding, worths) = @mean_of(@states[Int(state)].offers)
+  (value, rounding, worths) = @mean_of(@states[Int(state)].lists)
   edit estimate = @states[Int(state)]
   estimate.value = value
   estimate.rounding = rounding
@@ -388,28 +388,28 @@ fn Planner.set_value(edit self, state: StateId) {
 
 // Returns the mean of what a state's lists are worth, a bound on its rounding, and each list's
 // worth.
-fn Planner.mean_of(self, offers: Offers) -> (F64, F64, ProofOnly<List<F64>>) {
+fn Planner.mean_of(self, lists: Offers) -> (F64, F64, ProofOnly<List<F64>>) {
   proved require every pair: PairId {
-    if offers.has(pair) { Int(pair) < @pairs.size }
+    if lists.has(pair) { Int(pair) < @pairs.size }
   }
 
-  claim @are_worth(offers, result.2) and is_mean(offers, result.2, result.0, result.1)
+  claim @are_worth(lists, result.2) and is_mean(lists, result.2, result.0, result.1)
 
-  latest = @best_of(offers.latest)
-  if offers.earlier.is_empty() { return (latest, 0.0, proof_only([latest])) }
+  latest = @best_of(lists.latest)
+  if lists.earlier.is_empty() { return (latest, 0.0, proof_only([latest])) }
 
   var total = 0.0, size = 0.0
   spec var worths = List<F64>()
-  for at in 0..offers.list_count() {
+  for at in 0..lists.list_count() {
     invariant identical(total, worths.sum()) and identical(size, worths.sum(worth => worth.abs()))
 
-    worth = if at < offers.earlier.size { @best_of(offers.earlier[at]) } else { latest }
+    worth = if at < lists.earlier.size { @best_of(lists.earlier[at]) } else { latest }
     spec worths = worths + [worth]
     total += worth
     size += worth.abs()
   }
 
-  (total / F64(offers.list_count()), F64.epsilon() * size, proof_only(worths))
+  (total / F64(lists.list_count()), F64.epsilon() * size, proof_only(worths))
 }
 
 // Returns what a list is worth, which is the highest estimate in it, or 0 if it's empty.
@@ -441,7 +441,7 @@ internal fn Planner.grow_to_fit<State: Key + Copy + Owned, Action: Key + Copy + 
 ) {
   proved require @fits(earlier) and model.extends(earlier)
   claim @fits(model)
-  claim every state: StateId { identical(@offers(state), (old self).offers(state)) }
+  claim every state: StateId { identical(@lists(state), (old self).lists(state)) }
   claim every at in old @pairs.size..@pairs.size {
     identical(@pairs[at], PairEstimate { value: @options.initial_value })
   }

@@ -1,5 +1,5 @@
-// No answer would show a repeated choice, but each report would be slower than the last.
-test "learning from a log keeps each choice and each predecessor once" {
+// No answer would show a repeated pair in a list, but each report would be slower than the last.
+test "learning from a log keeps each listed pair and each predecessor once" {
   var model = Model<Text, Int>.new(), planner = Planner.new(Options {})
   hall = model.find_or_add_state("hall")
   pairs = [0, 1, 2].map(action => model.find_or_add_pair(hall, action))
@@ -11,7 +11,7 @@ test "learning from a log keeps each choice and each predecessor once" {
     }
   }
 
-  expect planner.states[Int(hall)].offers.latest == pairs
+  expect planner.states[Int(hall)].lists.latest == pairs
   expect model.predecessors(hall) == pairs
   expect planner.backlog() == 3
 }

@@ -8,12 +8,12 @@ internal spec fn Planner.fits<State: Key + Copy + Owned, Action: Key + Copy + Ow
   model: Model<State, Action>,
 ) -> Bool {
   @has_ids_of(model)
-    and @has_offers(model, except: none)
+    and @has_explored_where_tried(model, except: none)
     and @has_queued_work(except: none)
     and @has_state_values(except: none)
 }
 
-// It has an estimate for each id. Each pair on offer belongs to its state, and only tried pairs are
+// It has an estimate for each id. Each listed pair belongs to its state, and only tried pairs are
 // queued or have been changed.
 internal spec fn Planner.has_ids_of<State: Key + Copy + Owned, Action: Key + Copy + Owned>(
   self,
@@ -24,7 +24,7 @@ internal spec fn Planner.has_ids_of<State: Key + Copy + Owned, Action: Key + Cop
     and (every state: StateId {
       if Int(state) < @states.size {
         every pair: PairId {
-          if @states[Int(state)].offers.has(pair) { model.is_in(pair, state) }
+          if @states[Int(state)].lists.has(pair) { model.is_in(pair, state) }
         }
       }
     })
@@ -39,14 +39,14 @@ internal spec fn Planner.has_ids_of<State: Key + Copy + Owned, Action: Key + Cop
 }
 
 // No state where an action was tried is unexplored.
-internal spec fn Planner.has_offers<State: Key + Copy + Owned, Action: Key + Copy + Owned>(
+internal spec fn Planner.has_explored_where_tried<State: Key + Copy + Owned, Action: Key + Copy + Owned>(
   self,
   model: Model<State, Action>,
   except: PairId?,
 ) -> Bool {
   every pair: PairId {
     if pair != except and model.is_tried(pair) {
-      @states.get(Int(model.state_of(pair))) is some(state) and not state.offers.is_unexplored()
+      @states.get(Int(model.state_of(pair))) is some(state) and not state.lists.is_unexplored()
     }
   }
 }
@@ -77,35 +77,33 @@ internal spec fn Planner.has_state_values(self, except: StateId?) -> Bool {
 }
 
 spec fn Planner.has_value(self, state: StateEstimate) -> Bool {
-  if state.offers.is_unexplored() {
+  if state.lists.is_unexplored() {
     identical(state.value, @options.initial_value) and state.rounding == 0.0
   } else {
-    @are_worth(state.offers, state.worths)
-      and is_mean(state.offers, state.worths, state.value, state.rounding)
+    @are_worth(state.lists, state.worths)
+      and is_mean(state.lists, state.worths, state.value, state.rounding)
   }
 }
 
-// Each pair on offer has an estimate.
-spec fn Planner.has_offered_pairs(self) -> Bool {
+// Each listed pair has an estimate.
+spec fn Planner.has_listed_pairs(self) -> Bool {
   every state: StateId, pair: PairId {
-    if Int(state) < @states.size and @states[Int(state)].offers.has(pair) {
-      Int(pair) < @pairs.size
-    }
+    if Int(state) < @states.size and @states[Int(state)].lists.has(pair) { Int(pair) < @pairs.size }
   }
 }
 
 // There's a worth for each list, or just one if none is stored but the latest.
-spec fn Planner.are_worth(self, offers: Offers, worths: [F64]) -> Bool {
-  worths.size == (if offers.earlier.is_empty() { 1 } else { offers.list_count() })
-    and every at, worth in worths { @is_worth(offers.list_at(at), worth) }
+spec fn Planner.are_worth(self, lists: Offers, worths: [F64]) -> Bool {
+  worths.size == (if lists.earlier.is_empty() { 1 } else { lists.list_count() })
+    and every at, worth in worths { @is_worth(lists.list_at(at), worth) }
 }
 
 // The mean of lists that don't vary is exactly what each is worth.
-spec fn is_mean(offers: Offers, worths: [F64], mean: F64, rounding: F64) -> Bool {
-  if offers.earlier.is_empty() {
+spec fn is_mean(lists: Offers, worths: [F64], mean: F64, rounding: F64) -> Bool {
+  if lists.earlier.is_empty() {
     worths.size == 1 and identical(mean, worths[0]) and rounding == 0.0
   } else {
-    identical(mean, worths.sum() / F64(offers.list_count()))
+    identical(mean, worths.sum() / F64(lists.list_count()))
       and identical(rounding, F64.epsilon() * worths.sum(worth => worth.abs()))
   }
 }
@@ -132,14 +130,14 @@ internal spec fn Planner.keeps_estimates(self, before: Planner, except: PairId?)
   }
 }
 
-internal spec fn Planner.offers(self, state: StateId) -> Offers {
-  if Int(state) < @states.size { @states[Int(state)].offers } else { Offers.new() }
+internal spec fn Planner.lists(self, state: StateId) -> Offers {
+  if Int(state) < @states.size { @states[Int(state)].lists } else { Offers.new() }
 }
 
-internal spec fn Planner.keeps_offers(self, before: Planner, except: StateId?) -> Bool {
+internal spec fn Planner.keeps_lists(self, before: Planner, except: StateId?) -> Bool {
   @states.size >= before.states.size and every state: StateId {
     if state != except and Int(state) < before.states.size {
-      identical(@states[Int(state)].offers, before.states[Int(state)].offers)
+      identical(@states[Int(state)].lists, before.states[Int(state)].lists)
     }
   }
 }

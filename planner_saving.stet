@@ -10,6 +10,7 @@ const max_saved_estimate = 1e270
 pub type SavedPlanner {
   options: Options,
   pairs: List<PairEstimate>,
+  // Each state's lists. This field's name is part of a save's bytes.
   offers: List<Offers>,
   queued: List<PairId>,
 }
@@ -24,7 +25,7 @@ internal fn Planner.save(self) -> SavedPlanner {
   SavedPlanner {
     options: @options,
     pairs: @pairs,
-    offers: @states.map(state => state.offers),
+    offers: @states.map(state => state.lists),
     queued: @queue.pairs(),
   }
 }
@@ -41,11 +42,11 @@ internal fn Planner.restore<State: Key + Copy + Owned, Action: Key + Copy + Owne
 
   var states = List<StateEstimate>()
   states.reserve(saved.offers.size)
-  for at, offers in take saved.offers {
+  for at, lists in take saved.offers {
     invariant states.size == at
-    invariant every done, state in states { identical(state.offers, (old saved).offers[done]) }
+    invariant every done, state in states { identical(state.lists, (old saved).offers[done]) }
 
-    states.push(StateEstimate { value: saved.options.initial_value, offers })
+    states.push(StateEstimate { value: saved.options.initial_value, lists })
   }
 
   var planner = Planner { options: saved.options, pairs: saved.pairs, states, queue }
@@ -70,8 +71,8 @@ fn SavedPlanner.fits<State: Key + Copy + Owned, Action: Key + Copy + Owned>(
   }
 
   if @pairs.size != model.pair_count() or @offers.size != model.state_count() { return false }
-  for at, offers in @offers {
-    if not offers.all(pair => Int(pair) < @pairs.size and model.state_of(pair) == StateId(at)) {
+  for at, lists in @offers {
+    if not lists.all(pair => Int(pair) < @pairs.size and model.state_of(pair) == StateId(at)) {
       return false
     }
   }
@@ -93,8 +94,8 @@ fn SavedPlanner.fits_pair<State: Key + Copy + Owned, Action: Key + Copy + Owned>
 
   estimate = @pairs[pair.position(@pairs.size)]
   if model.tally(pair).tries == 0 { return estimate.is_initial(@options) }
-  offers = @offers[model.state_of(pair).position(@offers.size)]
-  estimate.is_in_range() and not offers.is_empty()
+  lists = @offers[model.state_of(pair).position(@offers.size)]
+  estimate.is_in_range() and not lists.is_empty()
 }
 
 fn PairEstimate.is_in_range(self) -> Bool {
@@ -130,7 +131,7 @@ internal spec fn SavedPlanner.holds(self, planner: Planner) -> Bool {
   identical(@options, planner.options)
     and identical(@pairs, planner.pairs)
     and @offers.size == planner.states.size
-    and (every at, offers in @offers { identical(offers, planner.states[at].offers) })
+    and (every at, lists in @offers { identical(lists, planner.states[at].lists) })
     and every pair: PairId {
       @queued.has(pair) == (planner.queue.rank_of(pair) is not none)
     }
@@ -140,7 +141,7 @@ internal spec fn SavedPlanner.holds(self, planner: Planner) -> Bool {
 internal spec fn Planner.remembers_the_same(self, other: Planner) -> Bool {
   identical(@options, other.options)
     and identical(@pairs, other.pairs)
-    and (every state: StateId { identical(@offers(state), other.offers(state)) })
+    and (every state: StateId { identical(@lists(state), other.lists(state)) })
     and @queue.has_all_of(other.queue)
     and other.queue.has_all_of(@queue)
 }

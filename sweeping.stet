@@ -103,7 +103,7 @@ pub fn Learner.recommend(edit self, state: State, allowed: [Action]) -> Action? 
   claim every s: State, a: Action { identical(@estimate(s, a), (old self).estimate(s, a)) }
 
   // No other state's lists change.
-  claim @planner.keeps_offers(old @planner, except: @model.find_state(state))
+  claim @planner.keeps_lists(old @planner, except: @model.find_state(state))
 
   // The state remembers this list, unless it may only mean that time ran out.
   claim if allowed.is_empty() and (old self).was_cut_short_in(state) {
@@ -113,25 +113,25 @@ pub fn Learner.recommend(edit self, state: State, allowed: [Action]) -> Action? 
   }
 
   if allowed.is_empty() and @was_cut_short_in(state) { return none }
-  (origin, choices) = @find_or_add_choices(state, allowed)
-  if choices.is_empty() {
-    @planner.remember(@model, origin, choices)
+  (origin, list) = @find_or_add_ids(state, allowed)
+  if list.is_empty() {
+    @planner.remember(@model, origin, list)
     return none
   }
 
-  chosen = @find_highest_ranked(choices)
-  prove every at, pair in choices {
+  chosen = @find_highest_ranked(list)
+  prove every at, pair in list {
     identical(@pair_score(pair), (old self).score(state, allowed[at]))
       and @model.steps_since_try(pair) == (old self).waited(state, allowed[at])
   }
 
   prove every other in allowed { not (old self).outranks(state, other, allowed[chosen]) }
-  prove every at, pair in choices {
+  prove every at, pair in list {
     @model.is_tried(pair) == ((old self).tries(state, allowed[at]) > 0)
   }
 
   // The same actions in another order are the same list.
-  @planner.remember(@model, origin, choices.sorted_by(pair => Int(pair)))
+  @planner.remember(@model, origin, list.sorted_by(pair => Int(pair)))
   allowed[chosen]
 }
 
@@ -181,11 +181,8 @@ fn Learner.was_cut_short_in(self, state: State) -> Bool {
 }
 
 // Gives ids to a state and its allowed actions, which changes nothing that a caller can read.
-fn Learner.find_or_add_choices(
-  edit self,
-  state: State,
-  allowed: [Action],
-) -> (StateId, List<PairId>) {
+// Returns the state's id, and the list as pairs.
+fn Learner.find_or_add_ids(edit self, state: State, allowed: [Action]) -> (StateId, List<PairId>) {
   claim result.1.size == allowed.size
   claim @model.find_state(state) == result.0
   claim every at, pair in result.1 {
@@ -194,14 +191,14 @@ fn Learner.find_or_add_choices(
 
   claim @model.has_counts_of(old @model) and @planner.is_from_updates(old @planner)
   claim @model.has_current_actions_of(old @model)
-  claim @planner.keeps_offers(old @planner, except: none)
-  claim identical(@planner.offers(result.0), (old self).offers(state))
+  claim @planner.keeps_lists(old @planner, except: none)
+  claim identical(@planner.lists(result.0), (old self).lists(state))
   claim every s: State, a: Action { identical(@estimate(s, a), (old self).estimate(s, a)) }
 
   origin = @model.find_or_add_state(state)
-  choices = @model.find_or_add_pairs(origin, allowed)
+  list = @model.find_or_add_pairs(origin, allowed)
   @planner.grow_to_fit(@model, proof_only(old @model))
-  (origin, choices)
+  (origin, list)
 }
 
 // Returns the allowed action that has the highest estimate, with no bonus, for when you want to use
@@ -269,10 +266,10 @@ pub fn Learner.observe(
   }
 
   // The action joins its state's latest list, and no other state's lists change.
-  claim @planner.keeps_offers(old @planner, except: @model.find_state(state))
+  claim @planner.keeps_lists(old @planner, except: @model.find_state(state))
   claim if succeeds {
     @model.find_pair(state, action) is some(pair)
-      and @offers(state).has_joined((old self).offers(state), pair)
+      and @lists(state).has_joined((old self).lists(state), pair)
   }
 
   // The state that it led to notes whether it was cut short, and no other does.
@@ -324,7 +321,7 @@ pub fn Learner.observe(
 
   // The new ids haven't changed what any state remembers.
   prove every s: State { @was_cut_short_in(s) == (old self).was_cut_short_in(s) }
-  prove identical(@planner.offers(origin), (old self).offers(state))
+  prove identical(@planner.lists(origin), (old self).lists(state))
 
   // No estimate has changed so far, and an untried action has the initial value.
   prove every s: State, a: Action {
@@ -351,7 +348,7 @@ pub fn Learner.plan(edit self, budget: Size) -> ignorable Int {
   claim result == Planner.update.calls.size and result <= budget
   claim result == budget or @backlog() == 0
   claim identical(@model, old @model) and identical(@cut_short, old @cut_short)
-  claim @planner.keeps_offers(old @planner, except: none)
+  claim @planner.keeps_lists(old @planner, except: none)
 
   // One update takes an estimate to its target, in which an ending has no future value.
   claim if result <= 1 {
@@ -414,7 +411,7 @@ pub fn Learner.set_options(edit self, options: Options) {
   // Nothing that it has learned changes, and no waiting work is dropped.
   claim identical(@model, old @model) and identical(@cut_short, old @cut_short)
   claim every s: State, a: Action { identical(@estimate(s, a), (old self).estimate(s, a)) }
-  claim @planner.keeps_offers(old @planner, except: none)
+  claim @planner.keeps_lists(old @planner, except: none)
     and @planner.keeps_waiting_work(old @planner)
 
   // A new budget or exploration changes nothing else.

@@ -5,22 +5,20 @@ part of sweeping
 
 // Returns the position of the pair with the highest score. A tie goes to the one that has waited
 // longest, and then to the first.
-fn Learner.find_highest_ranked(self, choices: [PairId]) -> Int {
-  require not choices.is_empty()
-  proved require every pair in choices { Int(pair) < @model.pair_count() }
-  claim 0 <= result < choices.size
-  claim if choices.find_where(pair => not @model.is_tried(pair)) is some(untried) {
-    result == untried
-  }
+fn Learner.find_highest_ranked(self, list: [PairId]) -> Int {
+  require not list.is_empty()
+  proved require every pair in list { Int(pair) < @model.pair_count() }
+  claim 0 <= result < list.size
+  claim if list.find_where(pair => not @model.is_tried(pair)) is some(untried) { result == untried }
 
-  claim every pair in choices {
-    best = choices[result]
+  claim every pair in list {
+    best = list[result]
     not (@pair_score(pair) > @pair_score(best)
       or (@pair_score(pair) == @pair_score(best)
         and @model.steps_since_try(pair) > @model.steps_since_try(best)))
   }
 
-  choices.find_max_by(pair => (@pair_score(pair), @model.steps_since_try(pair))) else never
+  list.find_max_by(pair => (@pair_score(pair), @model.steps_since_try(pair))) else never
 }
 
 fn Learner.pair_score(self, pair: PairId) -> F64 {

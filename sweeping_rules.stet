@@ -61,9 +61,9 @@ internal spec fn Learner.answer_with_margin(
   }
 }
 
-spec fn Learner.offers(self, state: State) -> Offers {
+spec fn Learner.lists(self, state: State) -> Offers {
   origin = @model.find_state(state) else return Offers.new()
-  @planner.offers(origin)
+  @planner.lists(origin)
 }
 
 // The state has one more list, which has just these actions.
@@ -73,8 +73,8 @@ spec fn Learner.has_remembered(
   state: State,
   allowed: [Action],
 ) -> Bool {
-  list = @offers(state).latest
-  @offers(state).has_remembered(before.offers(state), list)
+  list = @lists(state).latest
+  @lists(state).has_remembered(before.lists(state), list)
     and (every action in allowed {
       @model.find_pair(state, action) is some(pair) and list.has(pair)
     })

@@ -136,7 +136,7 @@ test "loops come to rest at the right estimates, whatever their lists" (seed: u3
     half = List.filled_by(rng.between(1, 6), _ => F64(rng.between(-9, 9)) * unit)
     rewards = half + half.map(reward => -reward)
     prize = [0.0, 1.0, 1e3, 1e6][rng.below(4)] * unit
-    lists = offers_that_cancel(edit rng)
+    lists = lists_that_cancel(edit rng)
 
     var learner = Learner<Int, Int>.new(Options { discount, budget: rng.below(2), tolerance: 0.0 })
     for state, reward in rewards {
@@ -160,7 +160,7 @@ test "loops come to rest at the right estimates, whatever their lists" (seed: u3
 }
 
 // Returns at most 20 lists, in any order, with as many prizes as penalties.
-fn offers_that_cancel(edit rng: random.Rng) -> List<List<Int>> {
+fn lists_that_cancel(edit rng: random.Rng) -> List<List<Int>> {
   var lists = List<List<Int>>()
   lists.grow_by(rng.between(1, 15), [onward])
   lists.grow_by(rng.below(2), [])
