@@ -29,8 +29,8 @@ internal fn Offers.new() -> Offers { Offers {} }
 
 internal fn Offers.list_count(self) -> Int { @earlier.size + @repeats }
 
-// Returns whether the state has had neither a list nor a report.
-internal fn Offers.is_empty(self) -> Bool { @list_count() == 0 and @latest.is_empty() }
+// Returns whether the state has had a report or a list, even an empty one.
+internal fn Offers.is_explored(self) -> Bool { @list_count() > 0 or not @latest.is_empty() }
 
 // Returns whether every pair in every list passes a test.
 internal fn Offers.all(self, passes: pure fn(PairId) -> Bool) -> Bool {

@@ -5,6 +5,10 @@
 pub const max_reward = 1e250
 
 pub type Reward = F64 where -max_reward <= it <= max_reward
+
+// An amount in the same units as the rewards, which can't be negative. It's named for the margin in
+// `recommend_with_margin`. The exploration and the tolerance aren't margins, but have this type
+// because they're such amounts too.
 pub type Margin = F64 where 0.0 <= it <= max_reward
 
 // At 1, a loop in the model could grow without end or hold on to a stale value forever.

@@ -241,7 +241,8 @@ internal fn Planner.sweep<State: Key + Copy + Owned, Action: Key + Copy + Owned>
   budget
 }
 
-// One unit of the budget. Nothing else changes a pair's estimate.
+// One unit of the budget. Nothing else changes a tried pair's estimate, though `reset_untried`
+// changes the others'.
 fn Planner.update<State: Key + Copy + Owned, Action: Key + Copy + Owned>(
   edit self,
   model: Model<State, Action>,
@@ -367,11 +368,11 @@ fn Planner.value_every_state(edit self) {
   for at in 0..@states.size {
     invariant every done in 0..at { @has_value(@states[done]) }
 
-    if @states[at].lists.is_empty() {
+    if @states[at].lists.is_explored() {
+      @set_value(StateId(at))
+    } else {
       @states[at].value = @options.initial_value
       @states[at].rounding = 0.0
-    } else {
-      @set_value(StateId(at))
     }
   }
 }

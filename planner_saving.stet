@@ -95,7 +95,7 @@ fn SavedPlanner.fits_pair<State: Key + Copy + Owned, Action: Key + Copy + Owned>
   estimate = @pairs[pair.position(@pairs.size)]
   if model.tally(pair).tries == 0 { return estimate.is_initial(@options) }
   lists = @offers[model.state_of(pair).position(@offers.size)]
-  estimate.is_in_range() and not lists.is_empty()
+  estimate.is_in_range() and lists.is_explored()
 }
 
 fn PairEstimate.is_in_range(self) -> Bool {
