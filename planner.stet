@@ -26,6 +26,18 @@ type StateEstimate {
   worths: ProofOnly<List<F64>> = proof_only([]),
 }
 
+// Sums, over a pair's tries, of the value of the state that came next.
+data Future {
+  total: F64,
+  // The same without the values' signs.
+  size: F64,
+  // The sum of the bounds on those values' rounding.
+  rounding: F64,
+}
+
+// What a state's lists come to. The fields mean what they do in a StateEstimate.
+data Mean { value: F64, rounding: F64, worths: ProofOnly<List<F64>> }
+
 pub type Planner {
   pub readonly options: Options,
   // These two are indexed by the model's ids.
@@ -282,15 +294,15 @@ fn Planner.replay(self, tally: Tally, estimate: F64) -> F64 {
   proved require every next, _ in tally.arrivals { Int(next) < @states.size }
   claim @may_update_to(tally, estimate, result) and is_mean_if_ended(result, tally)
 
-  (future, future_size, future_rounding) = @total_future(tally)
-  target = (tally.total_reward + @options.discount * future) / F64(tally.tries)
+  future = @total_future(tally)
+  target = (tally.total_reward + @options.discount * future.total) / F64(tally.tries)
   if tally.endings == tally.tries { return target }
 
   // This is more than twice the most that rounding can have moved the target, whether here or in
   // the values of the next states.
-  size = (tally.total_reward.abs() + @options.discount * future_size) / F64(tally.tries)
+  size = (tally.total_reward.abs() + @options.discount * future.size) / F64(tally.tries)
   slack = (F64(tally.arrivals.size) + 4.0) * F64.epsilon() * (size + F64.smallest_normal())
-    + @options.discount * future_rounding / F64(tally.tries)
+    + @options.discount * future.rounding / F64(tally.tries)
 
   // A change dies out because the discount takes a little off it at each update. If rounding could
   // put that back, the change might go round a loop forever, so it stops just short of the target.
@@ -301,13 +313,11 @@ fn Planner.replay(self, tally: Tally, estimate: F64) -> F64 {
   }
 }
 
-// Adds up the value of what came next, over a pair's tries, with its sign and then without, and
-// last the rounding in those values.
-fn Planner.total_future(self, tally: Tally) -> (F64, F64, F64) {
+fn Planner.total_future(self, tally: Tally) -> Future {
   proved require every next, _ in tally.arrivals { Int(next) < @states.size }
 
   // True endings have no future value, whatever the states are worth.
-  claim if tally.endings == tally.tries { result.0 == 0.0 }
+  claim if tally.endings == tally.tries { result.total == 0.0 }
   claim identical(result, @future_of(tally, tally.arrivals.size))
 
   var total = 0.0, size = 0.0, rounding = 0.0
@@ -318,7 +328,7 @@ fn Planner.total_future(self, tally: Tally) -> (F64, F64, F64) {
     rounding += F64(count) * @states[Int(next)].rounding
   }
 
-  (total, size, rounding)
+  Future { total, size, rounding }
 }
 
 // Sets a state's value from its lists, and passes any change back to the pairs that lead to it.
@@ -380,24 +390,26 @@ fn Planner.value_every_state(edit self) {
 fn Planner.set_value(edit self, state: StateId) {
   proved require Int(state) < @states.size and @has_listed_pairs()
 
-  (value, rounding, worths) = @mean_of(@states[Int(state)].lists)
+  Mean { value, rounding, worths } = @mean_of(@states[Int(state)].lists)
   edit estimate = @states[Int(state)]
   estimate.value = value
   estimate.rounding = rounding
   estimate.worths = worths
 }
 
-// Returns the mean of what a state's lists are worth, a bound on its rounding, and each list's
-// worth.
-fn Planner.mean_of(self, lists: Offers) -> (F64, F64, ProofOnly<List<F64>>) {
+// Returns the mean of what a state's lists are worth.
+fn Planner.mean_of(self, lists: Offers) -> Mean {
   proved require every pair: PairId {
     if lists.has(pair) { Int(pair) < @pairs.size }
   }
 
-  claim @are_worth(lists, result.2) and is_mean(lists, result.2, result.0, result.1)
+  claim @are_worth(lists, result.worths)
+    and is_mean(lists, result.worths, result.value, result.rounding)
 
   latest = @best_of(lists.latest)
-  if lists.earlier.is_empty() { return (latest, 0.0, proof_only([latest])) }
+  if lists.earlier.is_empty() {
+    return Mean { value: latest, rounding: 0.0, worths: proof_only([latest]) }
+  }
 
   var total = 0.0, size = 0.0
   spec var worths = List<F64>()
@@ -410,7 +422,11 @@ fn Planner.mean_of(self, lists: Offers) -> (F64, F64, ProofOnly<List<F64>>) {
     size += worth.abs()
   }
 
-  (total / F64(lists.list_count()), F64.epsilon() * size, proof_only(worths))
+  Mean {
+    value: total / F64(lists.list_count()),
+    rounding: F64.epsilon() * size,
+    worths: proof_only(worths),
+  }
 }
 
 // Returns what a list is worth, which is the highest estimate in it, or 0 if it's empty.

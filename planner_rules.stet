@@ -204,23 +204,26 @@ internal spec fn Planner.may_update_to(self, tally: Tally, before: F64, after: F
 // A pair's target, and a bound on its rounding. Every try counts toward the mean, but only those
 // that arrived somewhere have a future.
 spec fn Planner.target_of(self, tally: Tally) -> (F64, F64) {
-  (future, future_size, future_rounding) = @future_of(tally, tally.arrivals.size)
-  target = (tally.total_reward + @options.discount * future) / F64(tally.tries)
-  size = (tally.total_reward.abs() + @options.discount * future_size) / F64(tally.tries)
+  future = @future_of(tally, tally.arrivals.size)
+  target = (tally.total_reward + @options.discount * future.total) / F64(tally.tries)
+  size = (tally.total_reward.abs() + @options.discount * future.size) / F64(tally.tries)
   rounding = (F64(tally.arrivals.size) + 4.0) * F64.epsilon() * (size + F64.smallest_normal())
-    + @options.discount * future_rounding / F64(tally.tries)
+    + @options.discount * future.rounding / F64(tally.tries)
   (target, rounding)
 }
 
-// The total value of the arrivals at the first few of the states that a pair has led to, with its
-// sign and then without, and last the rounding in those values.
-spec fn Planner.future_of(self, tally: Tally, count: Int) -> (F64, F64, F64) {
-  if not 0 < count <= tally.arrivals.size { return (0.0, 0.0, 0.0) }
+// The sums for the arrivals at the first few of the states that a pair has led to.
+spec fn Planner.future_of(self, tally: Tally, count: Int) -> Future {
+  if not 0 < count <= tally.arrivals.size { return Future { total: 0.0, size: 0.0, rounding: 0.0 } }
   next = Int(tally.arrivals.key_at(count - 1))
   arrivals = F64(tally.arrivals.value_at(count - 1))
   term = arrivals * (@states.get(next)?.value else @options.initial_value)
-  (total, size, rounding) = @future_of(tally, count - 1)
-  (total + term, size + term.abs(), rounding + arrivals * (@states.get(next)?.rounding else 0.0))
+  before = @future_of(tally, count - 1)
+  Future {
+    total: before.total + term,
+    size: before.size + term.abs(),
+    rounding: before.rounding + arrivals * (@states.get(next)?.rounding else 0.0),
+  }
 }
 
 // Each estimate is what it was, or the initial value if it's new, or just what an update made it.
